@@ -1,0 +1,13 @@
+// Tests write a line as text with | for the caret.
+import ./line { Key, Line, parse_keys }
+
+pub fn keys(script: Str) -> List<Key> { parse_keys(script) else panic("not keys: {script}") }
+
+pub fn read_line(picture: Str) -> Line {
+  (before, some(after)) = picture.cut('|') else panic("no caret in {picture}")
+  Line { text: concat([before, after]), caret: before.size }
+}
+
+pub fn picture(drawn: Line) -> Text {
+  "{drawn.text[..drawn.caret].utf8_lossy()}|{drawn.text[drawn.caret..].utf8_lossy()}"
+}

@@ -1,0 +1,33 @@
+import ./helpers { keys, picture, read_line }
+
+fn typed(script: Str) -> Text {
+  var line = Line {}
+  for key in keys(script) { line = line.after(key) }
+  picture(line)
+}
+
+test "characters go in at the caret" {
+  expect typed("pary←t") == "part|y"
+  expect typed("art⇤p→→⇥y") == "party|"
+}
+
+test "Backspace and Delete remove the character on either side of the caret" {
+  expect typed("abc←⌫") == "a|c"
+  expect typed("abc←←⌦") == "a|c"
+}
+
+test "keys do nothing at the ends of the line" {
+  expect typed("←→⇤⇥⌫⌦") == "|"
+  expect typed("ab→⌦") == "ab|"
+  expect typed("ab⇤←⌫") == "|ab"
+}
+
+test "the caret keeps its place in the text through a splice" {
+  splice = Splice { from: 1, to: 4, text: ['X'] }
+  expect picture(read_line("a|bcde").spliced(splice)) == "a|Xe"
+  expect picture(read_line("abc|de").spliced(splice)) == "aX|e"
+  expect picture(read_line("abcde|").spliced(splice)) == "aXe|"
+}
+
+expect parse_keys("café") is none
+expect parse_keys("a\n") is none
