@@ -11,3 +11,11 @@ pub fn read_line(picture: Str) -> Line {
 pub fn picture(drawn: Line) -> Text {
   "{drawn.text[..drawn.caret].utf8_lossy()}|{drawn.text[drawn.caret..].utf8_lossy()}"
 }
+
+// A generated key, from a few that often wake a habit.
+pub data BusyKey { choice: u8 }
+
+pub fn BusyKey.key(self) -> Key {
+  choices = keys("rrivvnatoT  !←←→⇤⇥⌫⌦")
+  choices[@choice % choices.size]
+}
