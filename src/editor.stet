@@ -8,23 +8,94 @@ pub data Correction { round: Size, slot: Size, before: Line, splice: Splice, aft
 // `pressed` is the line as the key left it, and `line` is as the gremlin left it.
 pub data Response { pressed: Line, corrections: List<Correction>, line: Line }
 
+// The corrections lead from `pressed` to `line` with no gap, and each changes the text only where
+// its splice says. So whoever shows every splice has shown every change.
+spec fn tells_every_change(response: Response) -> Bool {
+  steps = response.corrections
+  ends_match = if steps.size == 0 {
+    response.line == response.pressed
+  } else {
+    steps[0].before == response.pressed and steps[steps.size - 1].after == response.line
+  }
+
+  ends_match
+    and (every i in 1..steps.size { steps[i].before == steps[i - 1].after })
+    and every step in steps {
+      step.splice.to <= step.before.text.size
+        and step.after.text
+          == step.before.text[..step.splice.from]
+            + step.splice.text
+            + step.before.text[step.splice.to..]
+    }
+}
+
+spec fn comes_before(step: Correction, round: Int, slot: Int) -> Bool {
+  step.round < round or (step.round == round and step.slot < slot)
+}
+
+// Each correction is the one that its habit proposes, and they come in the habits' order.
+spec fn follows_order(steps: [Correction], habits: [Habit], key: Key) -> Bool {
+  (every i in 1..steps.size { comes_before(steps[i - 1], steps[i].round, steps[i].slot) })
+    and every step in steps {
+      step.slot < habits.size
+        and habits[step.slot].propose(key, step.before) == step.splice
+        and (step.round == 0 or habits[step.slot].is_restless())
+    }
+}
+
+spec fn is_settled(habits: [Habit], key: Key, line: Line) -> Bool {
+  every habit in habits {
+    if habit.is_restless() { habit.propose(key, line) is none }
+  }
+}
+
 // In round 0 every habit has a turn. The restless ones then go round until a round changes nothing.
 // They only ever shorten the line, which is why that needs no limit.
 //
 // Returns none for a key that does nothing, such as Left at the start, since that wakes no habit.
 pub fn respond(habits: [Habit], line: Line, key: Key) -> Response? {
+  claim terminates
+  claim (result is none) == (line.after(key) == line)
+  claim if result is some(answer) {
+    answer.pressed == line.after(key)
+      and tells_every_change(answer)
+      and follows_order(answer.corrections, habits, key)
+      and is_settled(habits, key, answer.line)
+  }
+
   pressed = line.after(key)
   if pressed == line { return none }
 
   var response = Response { pressed, corrections: [], line: pressed }, round: Size = 0
-  while response.play_round(habits, key, round) { round += 1 }
+  while response.play_round(habits, key, round) {
+    invariant response.pressed == line.after(key) and tells_every_change(response)
+    invariant follows_order(response.corrections, habits, key)
+    invariant every step in response.corrections { step.round < round }
+    decreases (if round == 0 { 1 } else { 0 }, response.line.text.size)
+
+    round += 1
+  }
+
   response
 }
 
 // Returns whether any habit changed the line.
 fn Response.play_round(edit self, habits: [Habit], key: Key, round: Size) -> Bool {
+  proved require tells_every_change(self) and follows_order(@corrections, habits, key)
+  proved require every step in @corrections { step.round < round }
+  claim @pressed == old @pressed and tells_every_change(self)
+  claim follows_order(@corrections, habits, key)
+  claim every step in @corrections { step.round <= round }
+  claim if result and round > 0 { @line.text.size < (old @line).text.size }
+  claim result or is_settled(habits, key, @line)
+
   var has_changed = false
   for slot, habit in habits {
+    invariant tells_every_change(self) and follows_order(@corrections, habits, key)
+    invariant every step in @corrections { comes_before(step, round, slot) }
+    invariant has_changed or (@line == old @line and is_settled(habits[..slot], key, @line))
+    invariant if has_changed and round > 0 { @line.text.size < (old @line).text.size }
+
     if round > 0 and not habit.is_restless() { continue }
     splice = habit.propose(key, @line) else continue
     after = @line.spliced(splice)

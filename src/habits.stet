@@ -22,6 +22,9 @@ pub fn Habit.is_restless(self) -> Bool { self is :smudger }
 pub fn Habit.propose(self, key: Key, line: Line) -> Splice? {
   claim if result is some(splice) { splice.to <= line.text.size }
 
+  // This is what makes every chain of corrections stop.
+  claim if @is_restless() and result is some(splice) { splice.new_end() < splice.to }
+
   match self {
     :swapper => swap_last_letters(line, try ended_word(key, line))
     :snipper => if key is :char(_) { cut_repeat(line) } else { none }
