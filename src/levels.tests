@@ -1,0 +1,30 @@
+import ./editor
+import ./habits { Habit }
+import ./helpers { keys }
+
+fn solves(design: Design, script: Str) -> Bool {
+  editor.play(design.habits, keys(script)).text == design.invitation.bytes
+}
+
+test "all twelve designs are offered, each with its solution" {
+  expect all.size == 12
+  for at, design in designs {
+    expect all[at].design == design and solves(design, design.solution)
+  }
+}
+
+test "no level is solved by just typing its invitation" {
+  for design in designs { expect not solves(design, design.invitation) }
+}
+
+test "a later level adds a habit that spoils the trick from an earlier one" {
+  (number, spoiler, trick) = each(
+    (5, Habit.shouter, "Fre e piz za←←⌫←←←←←⌫"),
+    (8, Habit.wedger, "Helol,  fans←←←←←jazxz←⌫"),
+    (9, Habit.gluer, " ← ← ←See→you→at→ten"),
+    (11, Habit.snipper, "Yurrirriy vvirie"),
+  )
+  design = designs[number - 1]
+  expect solves(Design { ..design, habits: design.habits.filter(habit => habit != spoiler) }, trick)
+  expect not solves(design, trick)
+}
