@@ -1,0 +1,45 @@
+import ./helpers { BusyKey, keys, picture }
+import ./levels
+
+fn Puzzle.type_keys(edit self, script: Str) {
+  for key in keys(script) { @press(key) }
+}
+
+test "each level's solution solves it, and later keys don't spoil that" {
+  var puzzle = Puzzle.new(each(levels.all))
+  for key in copy puzzle.level.solution {
+    expect not puzzle.is_solved()
+    puzzle.press(key)
+  }
+
+  puzzle.type_keys("x⌫⌫")
+  expect puzzle.is_solved() and puzzle.invitation.keys.size == puzzle.level.par()
+}
+
+test "a solution on the scratch line solves nothing" {
+  var puzzle = Puzzle.new(levels.all[0])
+  puzzle.switch_lines()
+  puzzle.type_keys("Coem ot ym paryt!")
+  expect picture(puzzle.scratch.line) == "Come to my party!|" and not puzzle.is_solved()
+}
+
+test "wiping empties only the line that has the focus" {
+  var puzzle = Puzzle.new(levels.all[0])
+  puzzle.type_keys("Co")
+  puzzle.switch_lines()
+  puzzle.type_keys("xy")
+  puzzle.wipe()
+  expect puzzle.scratch == Pad {} and picture(puzzle.invitation.line) == "Co|"
+}
+
+test "the scratch line behaves like the invitation" (number: u8, presses: List<BusyKey>) {
+  var puzzle = Puzzle.new(levels.all[number % levels.all.size])
+  for press in presses {
+    for _ in Place.all {
+      puzzle.press(press.key())
+      puzzle.switch_lines()
+    }
+
+    expect puzzle.scratch == puzzle.invitation
+  }
+}
