@@ -1,5 +1,7 @@
 // One level being played. This module knows nothing about the screen.
 import ./editor
+import ./flashes { Flash }
+import ./habits { Habit }
 import ./level { Level }
 import ./line { Key, Line }
 
@@ -9,7 +11,16 @@ pub table Place | title: Str {
 }
 
 // A line to type on. `keys` are those that have done something to it since it was last wiped.
-pub data Pad { line: Line = Line {}, keys: List<Key> = [] }
+pub data Pad { line: Line = Line {}, keys: List<Key> = [], flashes: List<Flash> = [] }
+
+fn Pad.press(edit self, order: [Habit], key: Key, now: Duration) {
+  response = editor.respond(order, @line, key) else return
+  @flashes.retain(flash => flash.phase(now) is not :over)
+  if @line.splice_for(key) is some(splice) { flashes.follow(edit @flashes, splice) }
+  flashes.add(edit @flashes, response.corrections, now)
+  @keys.push(key)
+  @line = response.line
+}
 
 pub type Puzzle {
   pub readonly level: Level,
@@ -27,12 +38,10 @@ pub fn Puzzle.pad(self, place: Place) -> read Pad {
 }
 
 // A solved puzzle ignores keys, so that one key too many can't spoil it.
-pub fn Puzzle.press(edit self, key: Key) {
+pub fn Puzzle.press(edit self, key: Key, now: Duration) {
   if @is_solved() { return }
   edit pad = if @focus is :scratch { @scratch } else { @invitation }
-  response = editor.respond(@level.design.habits, pad.line, key) else return
-  pad.keys.push(key)
-  pad.line = response.line
+  pad.press(@level.design.habits, key, now)
 }
 
 pub fn Puzzle.switch_lines(edit self) {

@@ -2,14 +2,14 @@ import ./helpers { BusyKey, keys, picture }
 import ./levels
 
 fn Puzzle.type_keys(edit self, script: Str) {
-  for key in keys(script) { @press(key) }
+  for key in keys(script) { @press(key, 0s) }
 }
 
 test "each level's solution solves it, and later keys don't spoil that" {
   var puzzle = Puzzle.new(each(levels.all))
   for key in copy puzzle.level.solution {
     expect not puzzle.is_solved()
-    puzzle.press(key)
+    puzzle.press(key, 0s)
   }
 
   puzzle.type_keys("x⌫⌫")
@@ -36,7 +36,7 @@ test "the scratch line behaves like the invitation" (number: u8, presses: List<B
   var puzzle = Puzzle.new(levels.all[number % levels.all.size])
   for press in presses {
     for _ in Place.all {
-      puzzle.press(press.key())
+      puzzle.press(press.key(), 0s)
       puzzle.switch_lines()
     }
 

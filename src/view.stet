@@ -30,6 +30,10 @@ fn pad_panel(current: Puzzle, place: Place) {
   }
 
   pad = current.pad(place)
+  now = ui.elapsed()
+
+  // The timer's only job is to make the view run again.
+  if pad.flashes.any(flash => flash.phase(now) is not :over) { _ = ui.every("flash {place}", 50ms) }
   title = match place {
     :invitation =>
       "{place.title} · {pad.keys.size.with_noun("key", "keys")} · par {current.level.par()}"
@@ -40,7 +44,7 @@ fn pad_panel(current: Puzzle, place: Place) {
     if place is :invitation { goal(current) }
     ui.row(() => {
       ui.label(if has_focus { "     >" } else { "" }, style: border, width: :fixed(6))
-      ui.canvas(height: :fixed(2), (edit frame) => line_view.draw(edit frame, pad, has_focus))
+      ui.canvas(height: :fixed(2), (edit frame) => line_view.draw(edit frame, pad, has_focus, now))
     })
   })
 }
@@ -77,7 +81,7 @@ fn editing_key(event: tui.Event) -> Key? {
 
 fn typing_keys(edit current: Puzzle) {
   ui.intercept_keys(event => {
-    current.press(editing_key(event) else return false)
+    current.press(editing_key(event) else return false, ui.elapsed())
     true
   })
 

@@ -1,4 +1,7 @@
 // A Session runs the view with no terminal.
+import ./editor
+import ./flashes
+import ./helpers { BusyKey }
 import ./levels
 
 const left = "\x1b[D"
@@ -49,4 +52,92 @@ test "a long line scrolls to keep the caret in sight" {
   expect at_end.text().contains("‹") and at_end.text().contains("abZ") and at_end.cursor is not none
   at_start = player.send(home).text()
   expect at_start.contains("›") and not at_start.contains("Z")
+}
+
+// The screen once this much more time has passed.
+fn Player.wait(edit self, time: Duration) -> ignorable tui.Frame {
+  @session.advance(time)
+  @send("")
+}
+
+// The column, the text and the color of each run that's flashing brightly.
+fn flashing(frame: tui.Frame) -> List<(Int, Text, tui.Color)> {
+  var found = List<(Int, Text, tui.Color)>()
+  for row in frame.runs() {
+    var column = 0
+    for run in row {
+      if run.style.reverse and run.style.color != :usual {
+        found.push((column, run.text, run.style.color))
+      }
+
+      column += run.text.char_count()
+    }
+  }
+
+  found
+}
+
+// The screen's column for the first character of a line.
+const margin = 8
+
+test "a change flashes where it happened, follows its text and then fades" {
+  var player = Player.on_level(1)
+  expect flashing(player.send("Come")).is_empty()
+  expect flashing(player.send(" ")) == [(margin + 2, "em", :yellow)]
+  expect flashing(player.send("{home}x")) == [(margin + 3, "em", :yellow)]
+  expect player.session.next_timeout() is not none
+  expect flashing(player.wait(1s)).is_empty()
+  player.wait(1s)
+  expect player.session.next_timeout() is none
+}
+
+test "a letter that's eaten flashes the gap, and is shown under it" {
+  var player = Player.on_level(7)
+  frame = player.send("Cam")
+  expect flashing(frame) == [(margin + 2, " ", :yellow)]
+  expect frame.text().contains("│{" ".repeat(margin + 1)}m ")
+}
+
+test "a change that's out of sight flashes the arrow on its side" {
+  var player = Player.on_level(9)
+  expect flashing(player.send("{"12".repeat(60)} {home}")) == [(78, "›", :cyan)]
+}
+
+table key_bytes(key: Key) -> Text {
+  :char(char) => "{Char(char)}"
+  :left       => left
+  :right      => "\x1b[C"
+  :home       => home
+  :end        => "\x1b[F"
+  :backspace  => "\x7f"
+  :delete     => delete
+}
+
+test "every correction has its moment on the screen, in its habit's color" (
+  number: u8,
+  presses: List<BusyKey>,
+) {
+  var player = Player.on_level(number % 12 + 1)
+  for press in presses.first_items(40) {
+    response = editor.respond(
+      player.current.level.design.habits,
+      player.current.invitation.line,
+      press.key(),
+    ) else continue
+    var frame = player.send(key_bytes(press.key()))
+    if response.corrections.is_empty() { expect flashing(frame).is_empty() }
+    for at, step in response.corrections {
+      color = line_view.slot_style(step.slot).color
+      expect flashing(frame).any(run => run.2 == color)
+      if at == response.corrections.size - 1 {
+        expect flashing(frame).any(((column, text, shown)) => {
+          shown == color and column <= margin + step.splice.from < column + text.char_count()
+        })
+      }
+
+      frame = player.wait(flashes.chain_step)
+    }
+
+    player.wait(2s)
+  }
 }
