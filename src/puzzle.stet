@@ -1,5 +1,5 @@
 // One level being played. This module knows nothing about the screen.
-import ./editor
+import ./editor { Correction }
 import ./flashes { Flash }
 import ./habits { Habit }
 import ./level { Level }
@@ -13,20 +13,28 @@ pub table Place | title: Str {
 // A line to type on. `keys` are those that have done something to it since it was last wiped.
 pub data Pad { line: Line = Line {}, keys: List<Key> = [], flashes: List<Flash> = [] }
 
-fn Pad.press(edit self, order: [Habit], key: Key, now: Duration) {
-  response = editor.respond(order, @line, key) else return
+fn Pad.press(edit self, order: [Habit], key: Key, now: Duration) -> List<Correction> {
+  response = editor.respond(order, @line, key) else return []
   @flashes.retain(flash => flash.phase(now) is not :over)
   if @line.splice_for(key) is some(splice) { flashes.follow(edit @flashes, splice) }
   flashes.add(edit @flashes, response.corrections, now)
   @keys.push(key)
   @line = response.line
+  response.corrections
 }
+
+// A correction on either line, with the key that set it off.
+pub data Note { key: Key, correction: Correction }
+
+// More than a screen shows. Each note holds two copies of its line, so the older ones are dropped.
+const notes_kept = 100
 
 pub type Puzzle {
   pub readonly level: Level,
   pub readonly invitation: Pad = Pad {},
   pub readonly scratch: Pad = Pad {},
   pub readonly focus: Place = :invitation,
+  pub readonly notes: List<Note> = [],
 }
 
 pub fn Puzzle.new(take level: Level) -> Puzzle { Puzzle { level } }
@@ -41,7 +49,11 @@ pub fn Puzzle.pad(self, place: Place) -> read Pad {
 pub fn Puzzle.press(edit self, key: Key, now: Duration) {
   if @is_solved() { return }
   edit pad = if @focus is :scratch { @scratch } else { @invitation }
-  pad.press(@level.design.habits, key, now)
+  for correction in pad.press(@level.design.habits, key, now) {
+    @notes.push(Note { key, correction })
+  }
+
+  if @notes.size > notes_kept { @notes.remove_range(0, @notes.size - notes_kept) }
 }
 
 pub fn Puzzle.switch_lines(edit self) {

@@ -3,6 +3,7 @@ import extra/term_ui as ui
 import extra/tui { Run, Style }
 import ./line { Key, Printable }
 import ./line_view
+import ./notebook_view
 import ./puzzle { Place, Puzzle }
 
 const muted = Style { dim: true }
@@ -13,7 +14,7 @@ const success = Style { color: :green, bold: true }
 pub fn show(edit current: Puzzle) {
   ui.label(current.level.design.title, style: Style { bold: true })
   for place in Place.all { pad_panel(current, place) }
-  ui.spacer()
+  notebook_view.show(current.notes)
   typing_keys(edit current)
   if ui.is_pressed(:escape, help: "quit") { ui.quit() }
   ui.key_help()

@@ -141,3 +141,16 @@ test "every correction has its moment on the screen, in its habit's color" (
     player.wait(2s)
   }
 }
+
+test "the notebook lists each step of a chain, with its key and its habit's number" {
+  var player = Player.on_level(7)
+  player.send("Warmri")
+  rows = player.wait(1m).text().lines().filter(row => row.contains("woke"))
+  expect rows.map(row => row.words().list().join(" "))
+    == ["│ m woke #1 Warm → War │", "│ i woke #2 Warri → Warn │", "│ i woke #2 Warn → Wam │"]
+}
+
+test "a full notebook shows the newest corrections" {
+  var player = Player.on_level(1)
+  expect player.send("{"ab ".repeat(120)}xy ").text().contains("…·ba·ba·ba·xy·  →  …·ba·ba·ba·yx·")
+}
