@@ -35,11 +35,18 @@ pub type Puzzle {
   pub readonly scratch: Pad = Pad {},
   pub readonly focus: Place = :invitation,
   pub readonly notes: List<Note> = [],
+  // The fewest keys that she has solved it in.
+  pub readonly best: Size? = none,
 }
 
 pub fn Puzzle.new(take level: Level) -> Puzzle { Puzzle { level } }
 
 pub fn Puzzle.is_solved(self) -> Bool { @invitation.line.text == @level.design.invitation.bytes }
+
+// The rules stay revealed while she tries for a shorter solution.
+pub fn Puzzle.revealed_habits(self) -> [Habit]? {
+  if @best is none { none } else { @level.design.habits[..] }
+}
 
 pub fn Puzzle.pad(self, place: Place) -> read Pad {
   if place is :scratch { @scratch } else { @invitation }
@@ -54,6 +61,10 @@ pub fn Puzzle.press(edit self, key: Key, now: Duration) {
   }
 
   if @notes.size > notes_kept { @notes.remove_range(0, @notes.size - notes_kept) }
+  if @is_solved() {
+    used = @invitation.keys.size
+    @best = min(@best else used, used)
+  }
 }
 
 pub fn Puzzle.switch_lines(edit self) {

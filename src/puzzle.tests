@@ -43,3 +43,12 @@ test "the scratch line behaves like the invitation" (number: u8, presses: List<B
     expect puzzle.scratch == puzzle.invitation
   }
 }
+
+test "the best count is the fewest keys of any solution" {
+  var puzzle = Puzzle.new(levels.all[0])
+  for (detour, best) in [("x⌫x⌫", 21), ("x⌫", 19), ("x⌫x⌫x⌫", 19)] {
+    puzzle.wipe()
+    puzzle.type_keys("{detour}Coem ot ym paryt!")
+    expect puzzle.best == best
+  }
+}

@@ -1,6 +1,7 @@
 // What the screen shows, and what each key does.
 import extra/term_ui as ui
 import extra/tui { Run, Style }
+import ./gremlin_view { Mood }
 import ./line { Key, Printable }
 import ./line_view
 import ./notebook_view
@@ -12,12 +13,55 @@ const success = Style { color: :green, bold: true }
 // This runs again after every key or timer, so change the state only inside a handler, such as
 // `if ui.is_pressed(…)` or `if ui.every(…)`.
 pub fn show(edit current: Puzzle) {
-  ui.label(current.level.design.title, style: Style { bold: true })
-  for place in Place.all { pad_panel(current, place) }
+  header(current)
+  pad_panel(current, :invitation)
+  if not current.is_solved() { pad_panel(current, :scratch) }
+  if current.revealed_habits() is some(order) { gremlin_view.rules(order) }
   notebook_view.show(current.notes)
   typing_keys(edit current)
   if ui.is_pressed(:escape, help: "quit") { ui.quit() }
   ui.key_help()
+}
+
+const boasts: List<Text> = [
+  "Fixed it for you!",
+  "No need to thank me.",
+  "Much better.",
+  "You're welcome!",
+]
+
+fn remark(current: Puzzle, now: Duration) -> (Mood, Text) {
+  pad = current.pad(current.focus)
+  if current.is_solved() {
+    (used, par) = (pad.keys.size, current.level.par())
+    verdict = if used < par {
+      "That's under par! How?"
+    } else if used == par {
+      "That's par. Hmph."
+    } else {
+      "It can be done in {par}."
+    }
+
+    return (:beaten, "Solved in {used} keys! {verdict}")
+  }
+
+  latest = pad.flashes.last_where(flash => flash.phase(now) is not :over)
+    else return (:watchful, current.level.design.greeting)
+  (:proud, boasts[(latest.slot + latest.start.seconds()).floor_mod(boasts.size)])
+}
+
+fn header(current: Puzzle) {
+  (mood, speech) = remark(current, ui.elapsed())
+  ui.row(() => {
+    gremlin_view.face(mood)
+    ui.column(width: :fill, () => {
+      ui.label(current.level.design.title, style: Style { bold: true })
+      ui.text("“{speech}”", style: if mood is :beaten { success } else { Style { italic: true } })
+      if current.revealed_habits() is none {
+        gremlin_view.secret_habits(current.level.design.habits.size)
+      }
+    })
+  })
 }
 
 fn pad_panel(current: Puzzle, place: Place) {
@@ -86,9 +130,16 @@ fn typing_keys(edit current: Puzzle) {
     true
   })
 
-  if ui.is_pressed(:tab, help: "other line") or ui.is_pressed(:up) or ui.is_pressed(:down) {
+  if not current.is_solved()
+      and (ui.is_pressed(:tab, help: "other line") or ui.is_pressed(:up) or ui.is_pressed(:down)) {
     current.switch_lines()
   }
 
-  if ui.is_pressed(:char('u'), mods: :ctrl, help: "wipe") { current.wipe() }
+  if ui.is_pressed(
+    :char('u'),
+    mods: :ctrl,
+    help: if current.is_solved() { "try again" } else { "wipe" },
+  ) {
+    current.wipe()
+  }
 }

@@ -1,6 +1,7 @@
 // A Session runs the view with no terminal.
 import ./editor
 import ./flashes
+import ./habits
 import ./helpers { BusyKey }
 import ./levels
 
@@ -153,4 +154,25 @@ test "the notebook lists each step of a chain, with its key and its habit's numb
 test "a full notebook shows the newest corrections" {
   var player = Player.on_level(1)
   expect player.send("{"ab ".repeat(120)}xy ").text().contains("…·ba·ba·ba·xy·  →  …·ba·ba·ba·yx·")
+}
+
+test "a level's rules are hidden until its last key, and then stay on the screen" {
+  var player = Player.on_level(each(1..=12))
+  level = copy player.current.level
+  var screen = player.send("").text()
+  expect screen.contains(level.design.greeting)
+  for key in level.solution {
+    for habit in habits.Habit.all {
+      expect not screen.contains(habit.title) and not screen.contains(habit.rule)
+    }
+
+    screen = player.send(key_bytes(key)).text()
+  }
+
+  expect screen.contains("Solved in {level.par()} keys! That's par.")
+  for shown in [screen, player.send(ctrl_u).text()] {
+    for slot, habit in level.design.habits {
+      expect shown.contains("#{slot + 1} {habit.title.pad_end(7)} {habit.rule}")
+    }
+  }
 }
