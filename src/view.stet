@@ -1,145 +1,74 @@
-// What the screen shows, and what each key does.
+// The menu of levels, and the keys that go between it and a puzzle.
 import extra/term_ui as ui
-import extra/tui { Run, Style }
-import ./gremlin_view { Mood }
-import ./line { Key, Printable }
-import ./line_view
-import ./notebook_view
-import ./puzzle { Place, Puzzle }
-
-const muted = Style { dim: true }
-const success = Style { color: :green, bold: true }
+import extra/tui { Style }
+import ./game { Game }
+import ./gremlin_view
+import ./puzzle { Puzzle }
+import ./puzzle_view
 
 // This runs again after every key or timer, so change the state only inside a handler, such as
 // `if ui.is_pressed(…)` or `if ui.every(…)`.
-pub fn show(edit current: Puzzle) {
-  header(current)
-  pad_panel(current, :invitation)
-  if not current.is_solved() { pad_panel(current, :scratch) }
-  if current.revealed_habits() is some(order) { gremlin_view.rules(order) }
-  notebook_view.show(current.notes)
-  typing_keys(edit current)
-  if ui.is_pressed(:escape, help: "quit") { ui.quit() }
+pub fn show(edit state: Game) {
+  if state.is_playing { play(edit state) } else { menu(edit state) }
   ui.key_help()
 }
 
-const boasts: List<Text> = [
-  "Fixed it for you!",
-  "No need to thank me.",
-  "Much better.",
-  "You're welcome!",
-]
-
-fn remark(current: Puzzle, now: Duration) -> (Mood, Text) {
-  pad = current.pad(current.focus)
-  if current.is_solved() {
-    (used, par) = (pad.keys.size, current.level.par())
-    verdict = if used < par {
-      "That's under par! How?"
-    } else if used == par {
-      "That's par. Hmph."
-    } else {
-      "It can be done in {par}."
-    }
-
-    return (:beaten, "Solved in {used} keys! {verdict}")
+fn play(edit state: Game) {
+  if state.puzzles[state.selected].is_solved() and ui.is_pressed(:enter, help: "next") {
+    state.advance()
   }
 
-  latest = pad.flashes.last_where(flash => flash.phase(now) is not :over)
-    else return (:watchful, current.level.design.greeting)
-  (:proud, boasts[(latest.slot + latest.start.seconds()).floor_mod(boasts.size)])
+  puzzle_view.show(edit state.puzzles[state.selected], state.selected + 1)
+  if ui.is_pressed(:escape, help: "levels") { state.is_playing = false }
 }
 
-fn header(current: Puzzle) {
-  (mood, speech) = remark(current, ui.elapsed())
+const instructions = "Type each invitation exactly. The editor has secret habits, so experiment on the scratch line and watch what flashes. Then move the caret, delete and split words to slip past the habits, or put them to work."
+
+fn menu(edit state: Game) {
+  is_finished = state.solved_count() == state.puzzles.size
   ui.row(() => {
-    gremlin_view.face(mood)
+    gremlin_view.face(if is_finished { :proud } else { :watchful })
     ui.column(width: :fill, () => {
-      ui.label(current.level.design.title, style: Style { bold: true })
-      ui.text("“{speech}”", style: if mood is :beaten { success } else { Style { italic: true } })
-      if current.revealed_habits() is none {
-        gremlin_view.secret_habits(current.level.design.habits.size)
+      ui.label("The Helpful Gremlin", style: Style { bold: true })
+      speech = if is_finished {
+        "Every invitation sent, and I'm on the list! See you at the party."
+      } else {
+        "You look like you're planning a party. Let me help!"
       }
+
+      ui.text("“{speech}”", style: Style { italic: true })
     })
   })
-}
 
-fn pad_panel(current: Puzzle, place: Place) {
-  has_focus = current.focus == place and not current.is_solved()
-  border = if current.is_solved() {
-    success
-  } else if has_focus {
-    Style { color: :cyan, bold: true }
-  } else {
-    muted
-  }
-
-  pad = current.pad(place)
-  now = ui.elapsed()
-
-  // The timer's only job is to make the view run again.
-  if pad.flashes.any(flash => flash.phase(now) is not :over) { _ = ui.every("flash {place}", 50ms) }
-  title = match place {
-    :invitation =>
-      "{place.title} · {pad.keys.size.with_noun("key", "keys")} · par {current.level.par()}"
-    :scratch => "{place.title} · try anything here"
-  }
-
-  ui.panel(title, border_style: border, () => {
-    if place is :invitation { goal(current) }
-    ui.row(() => {
-      ui.label(if has_focus { "     >" } else { "" }, style: border, width: :fixed(6))
-      ui.canvas(height: :fixed(2), (edit frame) => line_view.draw(edit frame, pad, has_focus, now))
-    })
-  })
-}
-
-// The invitation to type, with the part that's already right in green.
-fn goal(current: Puzzle) {
-  wanted = current.level.design.invitation
-  typed = current.invitation.line.text
-  var right = 0
-  while right < wanted.size and typed.get(right) == wanted[right] { right += 1 }
-  ui.styled_text(
-    runs: [
-      Run { text: " Type: ", style: muted },
-      Run { text: wanted[..right], style: success },
-      Run { text: wanted[right..], style: Style { bold: true } },
-    ],
-    wraps: false,
+  ui.column(padding: (2, 1), () => ui.text(instructions))
+  ui.panel(
+    "Levels · {state.solved_count()} of {state.puzzles.size} solved",
+    padding: (1, 0),
+    () => {
+      state.selected = ui.list(
+        "levels",
+        state.puzzles.size,
+        state.selected,
+        at => level_row(state.puzzles[at], at + 1),
+      )
+    },
   )
+
+  if ui.is_pressed(:enter, help: "play") { state.is_playing = true }
+  if ui.is_pressed(:char('q'), help: "quit") { ui.quit() }
 }
 
-fn editing_key(event: tui.Event) -> Key? {
-  :key(key, :plain | :shift) = event else return none
-  match key {
-    :char(char) => :char(try Printable.of(Int(char)))
-    :left => :left
-    :right => :right
-    :home => :home
-    :end => :end
-    :backspace => :backspace
-    :delete => :delete
-    else => none
-  }
-}
-
-fn typing_keys(edit current: Puzzle) {
-  ui.intercept_keys(event => {
-    current.press(editing_key(event) else return false, ui.elapsed())
-    true
+fn level_row(shown: Puzzle, number: Int) {
+  (design, par) = (shown.level.design, shown.level.par())
+  ui.row(gap: 2, () => {
+    ui.label("{number}", align: :right, width: :fixed(2))
+    ui.label(design.title, width: :fixed(18))
+    ui.label(design.habits.size.with_noun("habit", "habits"), width: :fixed(9))
+    if shown.best is some(best) {
+      ui.label(
+        "{if best <= par { "★" } else { "✓" }} solved in {best} keys, par {par}",
+        style: Style { color: :green },
+      )
+    }
   })
-
-  if not current.is_solved()
-      and (ui.is_pressed(:tab, help: "other line") or ui.is_pressed(:up) or ui.is_pressed(:down)) {
-    current.switch_lines()
-  }
-
-  if ui.is_pressed(
-    :char('u'),
-    mods: :ctrl,
-    help: if current.is_solved() { "try again" } else { "wipe" },
-  ) {
-    current.wipe()
-  }
 }

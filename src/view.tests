@@ -1,178 +1,61 @@
-// A Session runs the view with no terminal.
-import ./editor
-import ./flashes
-import ./habits
-import ./helpers { BusyKey }
-import ./levels
+const down = "\x1b[B"
+const escape = "\x1b"
 
-const left = "\x1b[D"
-const home = "\x1b[H"
-const delete = "\x1b[3~"
-const ctrl_u = "\x15"
-
-type Player { current: Puzzle, session: ui.Session }
-
-fn Player.on_level(number: Int) -> Player {
-  Player { current: Puzzle.new(levels.all[number - 1]), session: ui.Session.new((80, 24)) }
-}
-
-// Returns the screen after these keys.
-fn Player.send(edit self, keys: Str) -> ignorable tui.Frame {
-  @session.send_keys(keys)
-  @session.render((edit provider) => with ui.View = edit provider { show(edit @current) })
-}
-
-test "the screen shows the invitation, and what the gremlin makes of it" {
-  var player = Player.on_level(1)
-  screen = player.send("Come to").text()
-  expect screen.contains("Type: Come to my party!") and screen.contains("> Coem·to")
-  expect screen.contains("7 keys · par 17")
-}
-
-test "the editing keys reach the line" {
-  var player = Player.on_level(1)
-  expect player.send("abcd{left}\x7f{home}{delete}\x1b[Cx\x1b[Fy").text().contains("> bxdy")
-}
-
-test "Tab goes to the scratch line, and Ctrl-U wipes it" {
-  var player = Player.on_level(1)
-  expect player.send("one\ttwo").text().contains("> two")
-  screen = player.send(ctrl_u).text()
-  expect screen.contains("one") and not screen.contains("two")
-}
-
-test "a paste and a character that isn't ASCII type nothing" {
-  var player = Player.on_level(1)
-  player.send("é\x1b[200~Come to my party!\x1b[201~")
-  expect player.current.invitation.keys.is_empty()
-}
-
-test "a long line scrolls to keep the caret in sight" {
-  var player = Player.on_level(1)
-  at_end = player.send("{"ab".repeat(60)}Z")
-  expect at_end.text().contains("‹") and at_end.text().contains("abZ") and at_end.cursor is not none
-  at_start = player.send(home).text()
-  expect at_start.contains("›") and not at_start.contains("Z")
-}
-
-// The screen once this much more time has passed.
-fn Player.wait(edit self, time: Duration) -> ignorable tui.Frame {
-  @session.advance(time)
-  @send("")
-}
-
-// The column, the text and the color of each run that's flashing brightly.
-fn flashing(frame: tui.Frame) -> List<(Int, Text, tui.Color)> {
-  var found = List<(Int, Text, tui.Color)>()
-  for row in frame.runs() {
-    var column = 0
-    for run in row {
-      if run.style.reverse and run.style.color != :usual {
-        found.push((column, run.text, run.style.color))
-      }
-
-      column += run.text.char_count()
-    }
+// The game and its screen after these groups of keys.
+fn after_typing(groups: [Str]) -> (Game, Text) {
+  var state = Game.new(), session = ui.Session.new((80, 24)), screen = ""
+  for keys in groups {
+    session.send_keys(keys)
+    screen =
+      session.render((edit provider) => with ui.View = edit provider { show(edit state) }).text()
   }
 
-  found
+  (state, screen)
 }
 
-// The screen's column for the first character of a line.
-const margin = 8
-
-test "a change flashes where it happened, follows its text and then fades" {
-  var player = Player.on_level(1)
-  expect flashing(player.send("Come")).is_empty()
-  expect flashing(player.send(" ")) == [(margin + 2, "em", :yellow)]
-  expect flashing(player.send("{home}x")) == [(margin + 3, "em", :yellow)]
-  expect player.session.next_timeout() is not none
-  expect flashing(player.wait(1s)).is_empty()
-  player.wait(1s)
-  expect player.session.next_timeout() is none
-}
-
-test "a letter that's eaten flashes the gap, and is shown under it" {
-  var player = Player.on_level(7)
-  frame = player.send("Cam")
-  expect flashing(frame) == [(margin + 2, " ", :yellow)]
-  expect frame.text().contains("│{" ".repeat(margin + 1)}m ")
-}
-
-test "a change that's out of sight flashes the arrow on its side" {
-  var player = Player.on_level(9)
-  expect flashing(player.send("{"12".repeat(60)} {home}")) == [(78, "›", :cyan)]
-}
-
-table key_bytes(key: Key) -> Text {
-  :char(char) => "{Char(char)}"
-  :left       => left
-  :right      => "\x1b[C"
-  :home       => home
-  :end        => "\x1b[F"
-  :backspace  => "\x7f"
-  :delete     => delete
-}
-
-test "every correction has its moment on the screen, in its habit's color" (
-  number: u8,
-  presses: List<BusyKey>,
-) {
-  var player = Player.on_level(number % 12 + 1)
-  for press in presses.first_items(40) {
-    response = editor.respond(
-      player.current.level.design.habits,
-      player.current.invitation.line,
-      press.key(),
-    ) else continue
-    var frame = player.send(key_bytes(press.key()))
-    if response.corrections.is_empty() { expect flashing(frame).is_empty() }
-    for at, step in response.corrections {
-      color = line_view.slot_style(step.slot).color
-      expect flashing(frame).any(run => run.2 == color)
-      if at == response.corrections.size - 1 {
-        expect flashing(frame).any(((column, text, shown)) => {
-          shown == color and column <= margin + step.splice.from < column + text.char_count()
-        })
-      }
-
-      frame = player.wait(flashes.chain_step)
-    }
-
-    player.wait(2s)
+test "the menu offers every level, and gives away no rule" {
+  (state, screen) = after_typing([""])
+  expect screen.contains("0 of 12 solved")
+  for offered in state.puzzles {
+    expect screen.contains(offered.level.design.title)
+    expect not offered.level.design.habits.any(habit => screen.contains(habit.title))
   }
 }
 
-test "the notebook lists each step of a chain, with its key and its habit's number" {
-  var player = Player.on_level(7)
-  player.send("Warmri")
-  rows = player.wait(1m).text().lines().filter(row => row.contains("woke"))
-  expect rows.map(row => row.words().list().join(" "))
-    == ["│ m woke #1 Warm → War │", "│ i woke #2 Warri → Warn │", "│ i woke #2 Warn → Wam │"]
+test "Enter opens the selected level, where q is just a letter" {
+  (_, screen) = after_typing(["{down}\rq"])
+  expect screen.contains("2. Waste not") and screen.contains("> q")
 }
 
-test "a full notebook shows the newest corrections" {
-  var player = Player.on_level(1)
-  expect player.send("{"ab ".repeat(120)}xy ").text().contains("…·ba·ba·ba·xy·  →  …·ba·ba·ba·yx·")
+test "Enter goes on only once the level is solved, and reveals nothing of the next" {
+  expect after_typing(["\rCoem\r"]).0.selected == 0
+  (_, screen) = after_typing(["\rCoem ot ym paryt!\r"])
+  expect screen.contains("2. Waste not") and screen.contains("#1 ???")
 }
 
-test "a level's rules are hidden until its last key, and then stay on the screen" {
-  var player = Player.on_level(each(1..=12))
-  level = copy player.current.level
-  var screen = player.send("").text()
-  expect screen.contains(level.design.greeting)
-  for key in level.solution {
-    for habit in habits.Habit.all {
-      expect not screen.contains(habit.title) and not screen.contains(habit.rule)
+test "the menu shows the scores, with a star for par" {
+  expect after_typing(["\rCoem ot ym paryt!", escape]).1.contains("★ solved in 17 keys, par 17")
+  expect after_typing(["\rx\x7fCoem ot ym paryt!", escape]).1.contains("✓ solved in 19 keys")
+}
+
+test "a level is as it was left after a visit to the menu" {
+  expect after_typing(["\rCoem ot", escape, "\r"]).1.contains("> Come·ot")
+}
+
+test "no keys and no size of screen break the game" (choices: List<u8>, columns: u8, rows: u8) {
+  var state = Game.new(), session = ui.Session.new((Int(columns % 100), Int(rows % 30)))
+  typed = ["Coem ot ym paryt!", "ab ", "rri", "\x1b[D", "\x1b[H", "\x7f", down]
+  for choice in choices.first_items(40) {
+    _ = session.render((edit provider) => with ui.View = edit provider { show(edit state) })
+    events = session.active_events()
+    if choice % 2 == 0 and not events.is_empty() {
+      session.send_event(events[choice / 2 % events.size])
+    } else {
+      session.send_keys(typed[choice / 2 % typed.size])
     }
 
-    screen = player.send(key_bytes(key)).text()
+    session.advance(200ms)
   }
 
-  expect screen.contains("Solved in {level.par()} keys! That's par.")
-  for shown in [screen, player.send(ctrl_u).text()] {
-    for slot, habit in level.design.habits {
-      expect shown.contains("#{slot + 1} {habit.title.pad_end(7)} {habit.rule}")
-    }
-  }
+  expect state.puzzles.map(played => played.level) == Game.new().puzzles.map(fresh => fresh.level)
 }

@@ -25,14 +25,19 @@ fn main() {
     input_permit: exec.any_input(),
   }
 
-  // To pass arguments, write "{program} ARG" in place of `program`.
   :started(child) = exec.start(program, options) else panic("it didn't start")
   terminal = Exec.stream(child, :input) else panic("it has no terminal")
   var screen = tui.Pane.new(80, 24, 0)
+  wait_for(terminal, edit screen, "0 of 12 solved")
+  terminal.add("\r".bytes)
   wait_for(terminal, edit screen, "Come to my party!")
   terminal.add("Come ".bytes)
-  wait_for(terminal, edit screen, "Coem")
+  wait_for(terminal, edit screen, "> Coem")
+  terminal.add("\x15Coem ot ym paryt!".bytes)
+  wait_for(terminal, edit screen, "#1 Swapper")
   terminal.add("\x1b".bytes)
+  wait_for(terminal, edit screen, "1 of 12 solved")
+  terminal.add("q".bytes)
 
   // Read to the end, since it can't end while the terminal's buffer is full.
   while tasks.limit_waits(10s, () => terminal.next()) is not none {}
