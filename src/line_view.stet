@@ -59,8 +59,9 @@ fn draw_flashes(edit frame: Frame, pad: Pad, first: Size, now: Duration) {
       }
     }
 
+    // This flashes too, since a terminal's block cursor can hide the cell above.
     was = if flash.replaced.is_empty() { "^" } else { visible(flash.replaced) }
-    was_style = Style { color: style.color, strike: not flash.replaced.is_empty() }
+    was_style = Style { ..style, bold: false, strike: not flash.replaced.is_empty() }
     frame.put((flash.from - first + 1).clamp(0, last_column), 1, was, was_style)
   }
 }

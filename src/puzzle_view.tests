@@ -61,18 +61,13 @@ fn Player.wait(edit self, time: Duration) -> ignorable tui.Frame {
   @send("")
 }
 
-// The column, the text and the color of each run that's flashing brightly.
-fn flashing(frame: tui.Frame) -> List<(Int, Text, tui.Color)> {
-  var found = List<(Int, Text, tui.Color)>()
-  for row in frame.runs() {
-    var column = 0
-    for run in row {
-      if run.style.reverse and run.style.color != :usual {
-        found.push((column, run.text, run.style.color))
-      }
-
-      column += run.text.char_count()
-    }
+// The column, the text and the color of each run that's flashing brightly, on the invitation's line
+// or this many rows below it.
+fn flashing(frame: tui.Frame, below: Size = 0) -> List<(Int, Text, tui.Color)> {
+  var found = List<(Int, Text, tui.Color)>(), column = 0
+  for run in frame.runs()[5 + below] {
+    if run.style.reverse { found.push((column, run.text, run.style.color)) }
+    column += run.text.char_count()
   }
 
   found
@@ -96,7 +91,7 @@ test "a letter that's eaten flashes the gap, and is shown under it" {
   var player = Player.on_level(7)
   frame = player.send("Cam")
   expect flashing(frame) == [(margin + 2, " ", :yellow)]
-  expect frame.text().contains("│{" ".repeat(margin + 1)}m ")
+  expect flashing(frame, below: 1) == [(margin + 2, "m", :yellow)]
 }
 
 test "a change that's out of sight flashes the arrow on its side" {
