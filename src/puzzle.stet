@@ -23,6 +23,12 @@ fn Pad.press(edit self, order: [Habit], key: Key, now: Duration) -> List<Correct
   response.corrections
 }
 
+fn Pad.undo(edit self, order: [Habit]) {
+  if @keys.pop() is none { return }
+  @line = editor.play(order, @keys)
+  @flashes.clear()
+}
+
 // A correction on either line, with the key that set it off.
 pub data Note { key: Key, correction: Correction }
 
@@ -65,6 +71,13 @@ pub fn Puzzle.press(edit self, key: Key, now: Duration) {
     used = @invitation.keys.size
     @best = min(@best else used, used)
   }
+}
+
+// Takes back the last key, along with the corrections that it set off.
+pub fn Puzzle.undo(edit self) {
+  if @is_solved() { return }
+  edit pad = if @focus is :scratch { @scratch } else { @invitation }
+  pad.undo(@level.design.habits)
 }
 
 pub fn Puzzle.switch_lines(edit self) {

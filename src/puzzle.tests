@@ -52,3 +52,23 @@ test "the best count is the fewest keys of any solution" {
     expect puzzle.best == best
   }
 }
+
+test "undo goes back through exactly the lines that she has seen" (
+  number: u8,
+  presses: List<BusyKey>,
+) {
+  var puzzle = Puzzle.new(levels.all[number % levels.all.size]), seen = List<Line>()
+  for press in presses {
+    before = copy puzzle.invitation
+    puzzle.press(press.key(), 0s)
+    if puzzle.invitation.keys != before.keys { seen.push(before.line) }
+  }
+
+  for earlier in reverse seen {
+    puzzle.undo()
+    expect puzzle.invitation.line == earlier
+  }
+
+  puzzle.undo()
+  expect puzzle.invitation == Pad {}
+}

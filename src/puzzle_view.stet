@@ -107,6 +107,8 @@ fn goal(current: Puzzle) {
 }
 
 fn editing_key(event: tui.Event) -> Key? {
+  // Some terminals send Backspace as Ctrl-H.
+  if event is :key(:char('h'), :ctrl) { return :backspace }
   :key(key, :plain | :shift) = event else return none
   match key {
     :char(char) => :char(try Printable.of(Int(char)))
@@ -129,6 +131,11 @@ fn typing_keys(edit current: Puzzle) {
   if not current.is_solved()
       and (ui.is_pressed(:tab, help: "other line") or ui.is_pressed(:up) or ui.is_pressed(:down)) {
     current.switch_lines()
+  }
+
+  // This key is taken even in a solved puzzle, or it would suspend the game.
+  if ui.is_pressed(:char('z'), mods: :ctrl, help: if current.is_solved() { "" } else { "undo" }) {
+    current.undo()
   }
 
   if ui.is_pressed(

@@ -171,3 +171,16 @@ test "a level's rules are hidden until its last key, and then stay on the screen
     }
   }
 }
+
+test "Ctrl-Z takes back a key and its correction" {
+  var player = Player.on_level(1)
+  frame = player.send("Come \x1a")
+  expect frame.text().contains("> Come ")
+    and frame.text().contains("4 keys")
+    and flashing(frame).is_empty()
+}
+
+test "Backspace works whichever byte the terminal sends for it" {
+  var player = Player.on_level(1)
+  expect player.send("abc\x7f\x08d").text().contains("> ad ")
+}
