@@ -6,7 +6,7 @@ pub table Habit | title: Str | rule: Str {
   swapper       | "Swapper"  | "When you end a word, swaps its last two letters."
   snipper       | "Snipper"  | "When you type in or just after a word, cuts its first repeat."
   husher        | "Husher"   | "When you type a capital, makes it small."
-  shouter       | "Shouter"  | "When the caret moves back, flips the case of the next letter."
+  shouter       | "Shouter"  | "When the caret moves back, flips the case of the letter it's on."
   texter        | "Texter"   | "When you end and, at, for, see, to or you, shortens it."
   muncher       | "Muncher"  | "When you type m, n or w, eats it."
   hoarder       | "Hoarder"  | "When you type a space, steals it."

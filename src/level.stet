@@ -7,6 +7,7 @@ import ./line { Key, parse_keys }
 pub data Design {
   title: Text,
   greeting: Text,
+  hint: Text,
   invitation: Text,
   habits: List<Habit>,
   solution: Text,

@@ -1,5 +1,12 @@
 fn design_with(solution: Str) -> Design {
-  Design { title: "Test", greeting: "Hi", invitation: "Tea!", habits: [:swapper], solution }
+  Design {
+    title: "Test",
+    greeting: "Hi",
+    hint: "",
+    invitation: "Tea!",
+    habits: [:swapper],
+    solution,
+  }
 }
 
 test "a design becomes a level only if its solution works" {

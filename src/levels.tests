@@ -28,3 +28,23 @@ test "a later level adds a habit that spoils the trick from an earlier one" {
   expect solves(Design { ..design, habits: design.habits.filter(habit => habit != spoiler) }, trick)
   expect not solves(design, trick)
 }
+
+test "each level can also be solved the way that its hint suggests" {
+  by_hint = [
+    "Coem ot ym paryt!",
+    "Bring bal lo ons←←←⌫←←⌫",
+    "t←→ea with a←→da",
+    "   ⇤Cake for→you→and→me",
+    "freE pizZA←←⇤→→→→←",
+    "Wearxaxhat←←←⌫←←⌫",
+    "Housevvarrriirig!",
+    "Helol,  fans←←←←←jazxz ⌫⌫",
+    "    ⇤See→you→at→ten",
+    "ap ples⇤  ⇤Tof fe e⇤→⇤",
+    "Yuri←r ri←ry vxv←⌫irie⇤→→→⌦",
+    "Greri←rlirisxtoxo!←⌫←←←⌫",
+  ]
+  for at, design in designs {
+    expect solves(design, by_hint[at]) and keys(by_hint[at]).size >= all[at].par()
+  }
+}

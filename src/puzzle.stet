@@ -41,6 +41,7 @@ pub type Puzzle {
   pub readonly scratch: Pad = Pad {},
   pub readonly focus: Place = :invitation,
   pub readonly notes: List<Note> = [],
+  pub shows_hint: Bool = false,
   // The fewest keys that she has solved it in.
   pub readonly best: Size? = none,
 }

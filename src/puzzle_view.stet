@@ -41,6 +41,7 @@ fn remark(current: Puzzle, now: Duration) -> (Mood, Text) {
     return (:beaten, "Solved in {used} keys! {verdict}")
   }
 
+  if current.shows_hint { return (:watchful, current.level.design.hint) }
   latest = pad.flashes.last_where(flash => flash.phase(now) is not :over)
     else return (:watchful, current.level.design.greeting)
   (:proud, boasts[(latest.slot + latest.start.seconds()).floor_mod(boasts.size)])
@@ -131,6 +132,10 @@ fn typing_keys(edit current: Puzzle) {
   if not current.is_solved()
       and (ui.is_pressed(:tab, help: "other line") or ui.is_pressed(:up) or ui.is_pressed(:down)) {
     current.switch_lines()
+  }
+
+  if not current.is_solved() and ui.is_pressed(:char('g'), mods: :ctrl, help: "hint") {
+    current.shows_hint = not current.shows_hint
   }
 
   // This key is taken even in a solved puzzle, or it would suspend the game.

@@ -184,3 +184,11 @@ test "Backspace works whichever byte the terminal sends for it" {
   var player = Player.on_level(1)
   expect player.send("abc\x7f\x08d").text().contains("> ad ")
 }
+
+test "Ctrl-G shows the hint, which stays while she types, and hides it again" {
+  var player = Player.on_level(each(1..=12))
+  hint = copy player.current.level.design.hint
+  expect not player.send("").text().contains(hint)
+  expect player.send("\x07Come ").text().contains(hint)
+  expect not player.send("\x07").text().contains(hint)
+}
