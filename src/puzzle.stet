@@ -41,10 +41,23 @@ pub type Puzzle {
   pub readonly scratch: Pad = Pad {},
   pub readonly focus: Place = :invitation,
   pub readonly notes: List<Note> = [],
-  pub shows_hint: Bool = false,
+  pub readonly shows_hint: Bool = false,
   // The fewest keys that she has solved it in.
   pub readonly best: Size? = none,
 }
+  // The level, and so its habits and their order, never change.
+  claim every method { @level == old @level }
+  // Nothing that's done on the scratch line touches the invitation or the score.
+  claim every method {
+    if old @focus is :scratch { @invitation == old @invitation and @best == old @best }
+  }
+  // The first score, which reveals the rules, comes only with a finished invitation.
+  claim every method {
+    if old @best is none and @best is not none { @is_solved() }
+  }
+  claim every method {
+    if old @best is some(was) { @best is some(now) and now <= was }
+  }
 
 pub fn Puzzle.new(take level: Level) -> Puzzle { Puzzle { level } }
 
@@ -61,6 +74,8 @@ pub fn Puzzle.pad(self, place: Place) -> read Pad {
 
 // A solved puzzle ignores keys, so that one key too many can't spoil it.
 pub fn Puzzle.press(edit self, key: Key, now: Duration) {
+  claim if @is_solved() and not (old self).is_solved() { @best is not none }
+
   if @is_solved() { return }
   edit pad = if @focus is :scratch { @scratch } else { @invitation }
   for correction in pad.press(@level.design.habits, key, now) {
@@ -86,6 +101,8 @@ pub fn Puzzle.switch_lines(edit self) {
     @focus = if @focus is :scratch { :invitation } else { :scratch }
   }
 }
+
+pub fn Puzzle.toggle_hint(edit self) { @shows_hint = not @shows_hint }
 
 // Empties the line that has the focus, without waking the gremlin.
 pub fn Puzzle.wipe(edit self) {

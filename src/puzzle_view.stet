@@ -135,7 +135,7 @@ fn typing_keys(edit current: Puzzle) {
   }
 
   if not current.is_solved() and ui.is_pressed(:char('g'), mods: :ctrl, help: "hint") {
-    current.shows_hint = not current.shows_hint
+    current.toggle_hint()
   }
 
   // This key is taken even in a solved puzzle, or it would suspend the game.
