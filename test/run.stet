@@ -1,6 +1,6 @@
 // Types into the built program, PROGRAM, on a terminal of its own, and checks what it draws.
 //
-// Keep this to starting, a key or two and quitting. Test whole screens with a ui.Session.
+// It solves the first level and quits. Whole screens are tested with a ui.Session.
 import exec
 import net
 import settings
@@ -33,6 +33,10 @@ fn main() {
   wait_for(terminal, edit screen, "Come to my party!")
   terminal.add("Come ".bytes)
   wait_for(terminal, edit screen, "> Coem")
+
+  // A line has no limit, so try one that's as long as a key held down for a minute makes it.
+  for _ in 0..20 { terminal.add("ab ".repeat(30).bytes) }
+  wait_for(terminal, edit screen, "1,805 keys")
   terminal.add("\x15Coem ot ym paryt!".bytes)
   wait_for(terminal, edit screen, "#1 Swapper")
   terminal.add("\x1b".bytes)
