@@ -11,3 +11,18 @@
 4. Every level that I'm offered can be solved.
 5. A level's rules are hidden until I've solved it, and shown once I have.
 6. The scratch line behaves just like the invitation, and nothing I do there touches the invitation.
+
+## Other rules that a player would notice
+- After a key, each habit has one turn, in order, and sees what the earlier ones did. Only the Smudger
+  then goes round again. A habit that can repeat has to shorten the line.
+- A word is a run of letters. Typing anything else after one ends it, even in the middle of a word.
+- Left and Home move the caret back. Backspace counts as deleting, and not as moving back.
+- A key that does nothing, such as Left at the start of the line, wakes no habit and isn't counted.
+- Only printable ASCII can be typed. Other characters and pasted text are ignored.
+- A level is solved as soon as the corrections have stopped and the invitation matches exactly.
+  Editing keys are then ignored until it's started again.
+- The score counts the keys on the invitation since it was last wiped, less any that were undone.
+  The scratch line and hints cost nothing.
+- Undoing and wiping wake no habit. A wipe can't be undone, and Ctrl-Z suspends only in the menu.
+- A habit's number and color give its place in the order, even while its rule is hidden.
+- A line can be of any length, and scrolls. A change that's out of sight flashes the arrow on its side.
