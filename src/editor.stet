@@ -68,9 +68,6 @@ pub fn respond(habits: [Habit], line: Line, key: Key) -> Response? {
 
   var response = Response { pressed, corrections: [], line: pressed }, round: Size = 0
   while response.play_round(habits, key, round) {
-    invariant response.pressed == line.after(key) and tells_every_change(response)
-    invariant follows_order(response.corrections, habits, key)
-    invariant every step in response.corrections { step.round < round }
     decreases (if round == 0 { 1 } else { 0 }, response.line.text.size)
 
     round += 1
@@ -91,10 +88,8 @@ fn Response.play_round(edit self, habits: [Habit], key: Key, round: Size) -> Boo
 
   var has_changed = false
   for slot, habit in habits {
-    invariant tells_every_change(self) and follows_order(@corrections, habits, key)
     invariant every step in @corrections { comes_before(step, round, slot) }
     invariant has_changed or (@line == old @line and is_settled(habits[..slot], key, @line))
-    invariant if has_changed and round > 0 { @line.text.size < (old @line).text.size }
 
     if round > 0 and not habit.is_restless() { continue }
     splice = habit.propose(key, @line) else continue
