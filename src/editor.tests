@@ -1,4 +1,6 @@
 import ./helpers { BusyKey, keys, picture, read_line }
+import ./line { Printable }
+import ./model
 
 fn typed(habits: [Habit], script: Str) -> Text { picture(play(habits, keys(script))) }
 
@@ -57,5 +59,45 @@ test "the corrections account for every change, in order" (
     }
 
     current = response.line
+  }
+}
+
+// Returns the line after the key.
+fn expect_as_model(habits: [Habit], line: Line, key: Key) -> ignorable Line {
+  (response, outcome) = (respond(habits, line, key), model.press(habits, line, key))
+  expect response?.line == outcome?.line
+  (some(real), some(plain)) = (response, outcome) else return line
+  expect real.corrections.map(step => (step.slot, step.splice.from, step.splice.to))
+    == plain.fixes.map(((slot, fix)) => (slot, fix.from, fix.to))
+  real.line
+}
+
+test "any habits in any order do what the plain gremlin does" (
+  habits: List<Habit>,
+  presses: List<BusyKey>,
+) {
+  var current = Line {}
+  for press in presses.first_items(40) {
+    current = expect_as_model(habits.first_items(8), current, press.key())
+  }
+}
+
+test "each habit does what the plain one does, for every key at every place in these lines" {
+  habit = each(Habit.all)
+  every_key = keys("←→⇤⇥⌫⌦") + List.filled_by(95, at => Key.char(Printable(32 + at)))
+  for text in ["", "And  at,fOr", "see too you", "aAa rrn1vvZ", "@`[\{ toto r"] {
+    for caret in 0..=text.size {
+      for key in every_key {
+        expect_as_model([habit], Line { text: copy text.bytes, caret }, key)
+      }
+    }
+  }
+}
+
+test "any two habits do what the plain gremlin does" {
+  habits = [each(Habit.all), each(Habit.all)]
+  var current = Line {}
+  for key in keys("Tto at  amRri←⇤vv→→ ⌦n!←←⌫aba ⇥r i←⌫ ⇤") {
+    current = expect_as_model(habits, current, key)
   }
 }
