@@ -1,8 +1,10 @@
 // A Session runs the view with no terminal.
+import random
 import ./editor
 import ./flashes
 import ./habits
-import ./helpers { BusyKey }
+import ./helpers { BusyKey, level_with }
+import ./ink { Ink, InkedLine }
 import ./levels
 
 const left = "\x1b[D"
@@ -136,6 +138,117 @@ test "every correction has its moment on the screen, in its habit's color" (
 
     player.wait(2s)
   }
+}
+
+// Each cell of a row, from where a line begins to the panel's border.
+fn cells(frame: tui.Frame, row: Size) -> List<(Char, Style)> {
+  all = frame.runs()[row].flat_map(run => run.text.char_list().map(char => (char, run.style)))
+  copy all[margin..79]
+}
+
+fn drawn(char: u8) -> Char {
+  if char == ' ' { '·' } else { Char(char) }
+}
+
+fn ink_style(wet: Ink, now: Duration) -> Style {
+  colors: List<tui.Color> = [:yellow, :magenta, :cyan, :red, :green, :blue]
+  Style { color: colors[wet.slot], reverse: wet.is_bright(now) }
+}
+
+// Every cell of a line and of the row under it has to be as the model says.
+fn expect_drawn(frame: tui.Frame, row: Size, inked: InkedLine, now: Duration) {
+  (showing, captions) = (inked.showing(now), inked.captions(now))
+  for at, cell in cells(frame, row) {
+    char = inked.line.text.get(at)
+    expect cell.0 == (char.map(typed => drawn(typed)) else ' ')
+    expect cell.1
+      == if showing.get(at) is some(some(wet)) {
+        Style { ..ink_style(wet, now), bold: true }
+      } else {
+        Style { dim: char == ' ' }
+      }
+  }
+
+  for at, cell in cells(frame, row + 1) {
+    expect cell
+      == if captions.get(at) is some((char, wet)) {
+        (drawn(char), Style { ..ink_style(wet, now), strike: not wet.replaced.is_empty() })
+      } else {
+        (' ', Style {})
+      }
+  }
+}
+
+type Step = press(Key) | switch_lines | wipe | pause(Duration)
+
+// Takes the steps on the screen and in the model, and compares both lines after each.
+fn expect_flashes_as_model(order: [habits.Habit], steps: [Step]) {
+  var player = Player { current: Puzzle.new(level_with(order)), session: ui.Session.new((80, 24)) }
+  var lines = [InkedLine.new(), InkedLine.new()], focus = 0, now = 0s
+  for step in steps {
+    frame = match step {
+      :press(key) => {
+        _ = lines[focus].press(order, key, now)
+        player.send(key_bytes(key))
+      }
+      :switch_lines => {
+        focus = 1 - focus
+        player.send("\t")
+      }
+      :wipe => {
+        lines[focus] = InkedLine.new()
+        player.send(ctrl_u)
+      }
+      :pause(time) => {
+        now += time
+        player.wait(time)
+      }
+    }
+
+    expect_drawn(frame, 5, lines[0], now)
+    expect_drawn(frame, 9, lines[1], now)
+
+    // Without a timer, a flash that's waiting for its turn would never be drawn.
+    timeout = player.session.next_timeout()
+    expect (timeout is some(time) and time <= 50ms) == lines.any(inked => inked.is_drying(now))
+  }
+}
+
+// A typist who's too quick for the flashes, and stops before a line would scroll.
+fn busy_steps(seed: u64) -> List<Step> {
+  phrases = "rri,vv,aba ,to ,T,m, ,aa,r i←←,←,←←,→,⇤,⇥,⌫,⌦".split(',').list()
+  var rng = random.new(seed), steps = List<Step>()
+  while steps.count(step => step is :press(_)) < 45 {
+    match rng.below(30) {
+      0 => steps.push(:wipe)
+      1..=3 => steps.push(:switch_lines)
+      4..=12 => steps.push(:pause(50ms * rng.below(9)))
+      else => steps.extend(presses_of(phrases[rng.below(phrases.size)]))
+    }
+  }
+
+  steps + List.filled(8, Step.pause(350ms))
+}
+
+fn presses_of(script: Str) -> List<Step> { helpers.keys(script).map(key => Step.press(key)) }
+
+test "both lines flash exactly where the model's ink is, for any habits" (
+  order: List<habits.Habit>,
+  seed: u64,
+) {
+  expect_flashes_as_model(order.first_items(6), busy_steps(seed))
+}
+
+test "both lines flash exactly where the model's ink is, on every level" {
+  expect_flashes_as_model(each(levels.all).design.habits, busy_steps(u64(each(0..4))))
+}
+
+test "a key's earlier flash moves when its later correction shortens the line" {
+  // The Swapper's flash is to the right of the twins that the Snipper then cuts.
+  var player = Player.on_level(1)
+  player.current = Puzzle.new(level_with([:swapper, :snipper]))
+  frame = player.send("axabc{home}\x1b[C{delete}\x1b[F ")
+  expect frame.text().contains("> acb·") and flashing(frame) == [(margin + 1, "cb", :yellow)]
 }
 
 test "the notebook lists each step of a chain, with its key and its habit's number" {
