@@ -24,5 +24,7 @@
 - The score counts the keys on the invitation since it was last wiped, less any that were undone.
   The scratch line and hints cost nothing.
 - Undoing and wiping wake no habit. A wipe can't be undone, and Ctrl-Z suspends only in the menu.
+- Undoing a key takes away its own flashes. Those of earlier keys carry on as if it had never been
+  pressed.
 - A habit's number and color give its place in the order, even while its rule is hidden.
 - A line can be of any length, and scrolls. A change that's out of sight flashes the arrow on its side.

@@ -10,23 +10,30 @@ pub table Place | title: Str {
   scratch       | "Scratch line"
 }
 
+pub data Keystroke { key: Key, time: Duration }
+
 // A line to type on. `keys` are those that have done something to it since it was last wiped.
-pub data Pad { line: Line = Line {}, keys: List<Key> = [], flashes: List<Flash> = [] }
+pub data Pad { line: Line = Line {}, keys: List<Keystroke> = [], flashes: List<Flash> = [] }
 
 fn Pad.press(edit self, order: [Habit], key: Key, now: Duration) -> List<Correction> {
   response = editor.respond(order, @line, key) else return []
   @flashes.retain(flash => flash.phase(now) is not :over)
   if @line.splice_for(key) is some(splice) { flashes.follow(edit @flashes, splice) }
   flashes.add(edit @flashes, response.corrections, now)
-  @keys.push(key)
+  @keys.push(Keystroke { key, time: now })
   @line = response.line
   response.corrections
 }
 
+// Presses all but the last key again, each at its own time. So the corrections that still stand
+// keep their flashes, which may not have been shown yet.
 fn Pad.undo(edit self, order: [Habit]) {
-  if @keys.pop() is none { return }
-  @line = editor.play(order, @keys)
-  @flashes.clear()
+  var earlier = Pad {}
+  for stroke in @keys[..max(@keys.size - 1, 0)] {
+    _ = earlier.press(order, stroke.key, stroke.time)
+  }
+
+  self = earlier
 }
 
 // A correction on either line, with the key that set it off.

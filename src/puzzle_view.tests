@@ -11,6 +11,7 @@ const left = "\x1b[D"
 const home = "\x1b[H"
 const delete = "\x1b[3~"
 const ctrl_u = "\x15"
+const ctrl_z = "\x1a"
 
 type Player { current: Puzzle, session: ui.Session }
 
@@ -179,24 +180,30 @@ fn expect_drawn(frame: tui.Frame, row: Size, inked: InkedLine, now: Duration) {
   }
 }
 
-type Step = press(Key) | switch_lines | wipe | pause(Duration)
+type Step = press(Key) | switch_lines | undo | wipe | pause(Duration)
 
 // Takes the steps on the screen and in the model, and compares both lines after each.
 fn expect_flashes_as_model(order: [habits.Habit], steps: [Step]) {
   var player = Player { current: Puzzle.new(level_with(order)), session: ui.Session.new((80, 24)) }
   var lines = [InkedLine.new(), InkedLine.new()], focus = 0, now = 0s
+  var pasts = [List<InkedLine>(), List<InkedLine>()]
   for step in steps {
     frame = match step {
       :press(key) => {
-        _ = lines[focus].press(order, key, now)
+        before = copy lines[focus]
+        if lines[focus].press(order, key, now) { pasts[focus].push(before) }
         player.send(key_bytes(key))
       }
       :switch_lines => {
         focus = 1 - focus
         player.send("\t")
       }
+      :undo => {
+        if pasts[focus].pop() is some(earlier) { lines[focus] = earlier }
+        player.send(ctrl_z)
+      }
       :wipe => {
-        lines[focus] = InkedLine.new()
+        (lines[focus], pasts[focus]) = (InkedLine.new(), [])
         player.send(ctrl_u)
       }
       :pause(time) => {
@@ -219,10 +226,11 @@ fn busy_steps(seed: u64) -> List<Step> {
   phrases = "rri,vv,aba ,to ,T,m, ,aa,r i←←,←,←←,→,⇤,⇥,⌫,⌦".split(',').list()
   var rng = random.new(seed), steps = List<Step>()
   while steps.count(step => step is :press(_)) < 45 {
-    match rng.below(30) {
+    match rng.below(34) {
       0 => steps.push(:wipe)
       1..=3 => steps.push(:switch_lines)
       4..=12 => steps.push(:pause(50ms * rng.below(9)))
+      13..=16 => steps.push(:undo)
       else => steps.extend(presses_of(phrases[rng.below(phrases.size)]))
     }
   }
@@ -291,6 +299,17 @@ test "Ctrl-Z takes back a key and its correction" {
   expect frame.text().contains("> Come ")
     and frame.text().contains("4 keys")
     and flashing(frame).is_empty()
+}
+
+test "undoing a key leaves the flashes of the corrections that still stand" {
+  // Over a slow link, these keys can all arrive before a frame is drawn.
+  var player = Player.on_level(1)
+  expect flashing(player.send("Come x{ctrl_z}")) == [(margin + 2, "em", :yellow)]
+
+  // The Smudger's flash is still waiting for the Snipper's when the x is undone.
+  player = Player.on_level(11)
+  player.send("axar{left}{left}\x7f\x1b[Fix{ctrl_z}")
+  expect flashing(player.wait(700ms)) == [(margin + 1, "n", :cyan)]
 }
 
 test "Backspace works whichever byte the terminal sends for it" {
