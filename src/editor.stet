@@ -26,6 +26,7 @@ spec fn tells_every_change(response: Response) -> Bool {
           == step.before.text[..step.splice.from]
             + step.splice.text
             + step.before.text[step.splice.to..]
+        and step.after.caret == step.splice.moved(step.before.caret)
     }
 }
 
@@ -41,6 +42,34 @@ spec fn follows_order(steps: [Correction], habits: [Habit], key: Key) -> Bool {
         and habits[step.slot].propose(key, step.before) == step.splice
         and (step.round == 0 or habits[step.slot].is_restless())
     }
+}
+
+// Every habit whose turn comes after `steps`, and before this round and slot, has nothing to do to
+// `line`.
+spec fn all_pass(
+  steps: [Correction],
+  line: Line,
+  habits: [Habit],
+  key: Key,
+  end: (Int, Int),
+) -> Bool {
+  every round: Size {
+    every slot, habit in habits {
+      if (round == 0 or habit.is_restless())
+          and (steps.size == 0 or comes_before(steps[steps.size - 1], round, slot))
+          and (round < end.0 or (round == end.0 and slot < end.1)) {
+        habit.propose(key, line) is none
+      }
+    }
+  }
+}
+
+// No habit with something to do is passed over, from the key up to this round and slot.
+spec fn misses_no_turn(response: Response, habits: [Habit], key: Key, end: (Int, Int)) -> Bool {
+  steps = response.corrections
+  all_pass(steps, response.line, habits, key, end) and every at, step in steps {
+    all_pass(steps[..at], step.before, habits, key, (step.round, step.slot))
+  }
 }
 
 spec fn is_settled(habits: [Habit], key: Key, line: Line) -> Bool {
@@ -63,11 +92,17 @@ pub fn respond(habits: [Habit], line: Line, key: Key) -> Response? {
       and is_settled(habits, key, answer.line)
   }
 
+  // However many rounds one counts, no habit has missed a turn in them.
+  claim if result is some(answer) {
+    every rounds: Size { misses_no_turn(answer, habits, key, (rounds, 0)) }
+  }
+
   pressed = line.after(key)
   if pressed == line { return none }
 
   var response = Response { pressed, corrections: [], line: pressed }, round: Size = 0
   while response.play_round(habits, key, round) {
+    invariant misses_no_turn(response, habits, key, (round, 0))
     decreases (if round == 0 { 1 } else { 0 }, response.line.text.size)
 
     round += 1
@@ -80,6 +115,8 @@ pub fn respond(habits: [Habit], line: Line, key: Key) -> Response? {
 fn Response.play_round(edit self, habits: [Habit], key: Key, round: Size) -> Bool {
   proved require tells_every_change(self) and follows_order(@corrections, habits, key)
   proved require every step in @corrections { step.round < round }
+  proved require misses_no_turn(self, habits, key, (round, 0))
+  claim misses_no_turn(self, habits, key, (round + 1, 0))
   claim @pressed == old @pressed and tells_every_change(self)
   claim follows_order(@corrections, habits, key)
   claim every step in @corrections { step.round <= round }
@@ -89,6 +126,7 @@ fn Response.play_round(edit self, habits: [Habit], key: Key, round: Size) -> Boo
   var has_changed = false
   for slot, habit in habits {
     invariant every step in @corrections { comes_before(step, round, slot) }
+    invariant misses_no_turn(self, habits, key, (round, slot))
     invariant has_changed or (@line == old @line and is_settled(habits[..slot], key, @line))
 
     if round > 0 and not habit.is_restless() { continue }

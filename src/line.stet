@@ -21,6 +21,7 @@ pub data Line { text: List<u8> = [], caret: Size = 0 } where caret <= text.size
 pub fn Line.spliced(self, splice: Splice) -> Line {
   require splice.to <= @text.size
   claim result.text == @text[..splice.from] + splice.text + @text[splice.to..]
+  claim result.caret == splice.moved(@caret)
 
   var text = copy @text
   text.replace_range(splice.from, splice.to, splice.text)
