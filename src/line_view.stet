@@ -1,6 +1,6 @@
 // Draws a line that's being typed on, with its flashes.
 import extra/tui { Color, Frame, Style }
-import ./puzzle { Pad }
+import ./pad { Pad }
 
 const slot_colors: List<Color> = [:yellow, :magenta, :cyan, :red, :green, :blue]
 

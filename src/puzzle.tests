@@ -1,5 +1,6 @@
 import ./helpers { BusyKey, keys, picture }
 import ./levels
+import ./line { Line }
 
 fn Puzzle.type_keys(edit self, script: Str) {
   for key in keys(script) { @press(key, 0s) }
