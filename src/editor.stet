@@ -141,9 +141,19 @@ fn Response.play_round(edit self, habits: [Habit], key: Key, round: Size) -> Boo
 }
 
 // What these keys make of an empty line.
+pub spec fn played(habits: [Habit], keys: [Key]) -> Line {
+  last = keys.last() else return Line {}
+  before = played(habits, keys[..keys.size - 1])
+  if respond(habits, before, last) is some(response) { response.line } else { before }
+}
+
 pub fn play(habits: [Habit], keys: [Key]) -> Line {
+  claim result == played(habits, keys)
+
   var line = Line {}
-  for key in keys {
+  for at, key in keys {
+    invariant line == played(habits, keys[..at])
+
     if respond(habits, line, key) is some(response) { line = response.line }
   }
 

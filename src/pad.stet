@@ -9,7 +9,29 @@ pub data Keystroke { key: Key, time: Duration }
 // `keys` are those that have done something to the line since it was last wiped.
 pub data Pad { line: Line = Line {}, keys: List<Keystroke> = [], flashes: List<Flash> = [] }
 
+// The line that these habits make of these keystrokes.
+pub spec fn line_after(order: [Habit], strokes: [Keystroke]) -> Line {
+  editor.played(order, strokes.map(stroke => stroke.key))
+}
+
+// The line is what these habits make of its keys, and each of those did something.
+pub spec fn Pad.is_played_with(self, order: [Habit]) -> Bool {
+  @line == line_after(order, @keys) and every at, stroke in @keys {
+    editor.respond(order, line_after(order, @keys[..at]), stroke.key) is not none
+  }
+}
+
 pub fn Pad.press(edit self, order: [Habit], key: Key, now: Duration) -> List<Correction> {
+  proved require @is_played_with(order)
+  claim @is_played_with(order)
+  claim if editor.respond(order, old @line, key) is some(response) {
+    @keys == old @keys + [Keystroke { key, time: now }]
+      and @line == response.line
+      and result == response.corrections
+  } else {
+    self == old self and result.is_empty()
+  }
+
   response = editor.respond(order, @line, key) else return []
   @flashes.retain(flash => flash.phase(now) is not :over)
   if @line.splice_for(key) is some(splice) { flashes.follow(edit @flashes, splice) }
@@ -22,8 +44,13 @@ pub fn Pad.press(edit self, order: [Habit], key: Key, now: Duration) -> List<Cor
 // Presses all but the last key again, each at its own time. So the corrections that still stand
 // keep their flashes, which may not have been shown yet.
 pub fn Pad.undo(edit self, order: [Habit]) {
+  proved require @is_played_with(order)
+  claim @is_played_with(order) and @keys == (old @keys)[..max(old @keys.size - 1, 0)]
+
   var earlier = Pad {}
-  for stroke in @keys[..max(@keys.size - 1, 0)] {
+  for at, stroke in @keys[..max(@keys.size - 1, 0)] {
+    invariant earlier.is_played_with(order) and earlier.keys == @keys[..at]
+
     _ = earlier.press(order, stroke.key, stroke.time)
   }
 

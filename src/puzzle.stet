@@ -3,7 +3,7 @@ import ./editor { Correction }
 import ./habits { Habit }
 import ./level { Level }
 import ./line { Key }
-import ./pad { Pad }
+import ./pad { Keystroke, Pad, line_after }
 
 pub table Place | title: Str {
   invitation    | "Invitation"
@@ -26,11 +26,27 @@ pub type Puzzle {
   // The fewest keys that she has solved it in.
   pub readonly best: Size? = none,
 }
+  // After any keys, undos and wipes, each line is what the level's habits make of its keys.
+  claim @invitation.is_played_with(@level.design.habits)
+  claim @scratch.is_played_with(@level.design.habits)
+  // A finished invitation has the focus, so that it can be wiped, and has been scored.
+  claim if @is_solved() {
+    @focus is :invitation and @best is some(best) and best <= @invitation.keys.size
+  }
+  // It wasn't finished before its last key, so undoing can't finish it.
+  claim every count in 0..@invitation.keys.size {
+    line_after(@level.design.habits, @invitation.keys[..count]).text
+      != @level.design.invitation.bytes
+  }
   // The level, and so its habits and their order, never change.
   claim every method { @level == old @level }
   // Nothing that's done on the scratch line touches the invitation or the score.
   claim every method {
     if old @focus is :scratch { @invitation == old @invitation and @best == old @best }
+  }
+  // Nor does anything that's done on the invitation touch the scratch line.
+  claim every method {
+    if old @focus is :invitation { @scratch == old @scratch }
   }
   // The first score, which reveals the rules, comes only with a finished invitation.
   claim every method {
@@ -40,9 +56,17 @@ pub type Puzzle {
     if old @best is some(was) { @best is some(now) and now <= was }
   }
 
-pub fn Puzzle.new(take level: Level) -> Puzzle { Puzzle { level } }
+pub fn Puzzle.new(take level: Level) -> Puzzle {
+  claim result.level == level and result.best is none
 
-pub fn Puzzle.is_solved(self) -> Bool { @invitation.line.text == @level.design.invitation.bytes }
+  Puzzle { level }
+}
+
+pub fn Puzzle.is_solved(self) -> Bool {
+  claim result == (@invitation.line.text == @level.design.invitation.bytes)
+
+  @level.is_solved_by(@invitation.line)
+}
 
 // The rules stay revealed while she tries for a shorter solution.
 pub fn Puzzle.revealed_habits(self) -> [Habit]? {
@@ -57,6 +81,15 @@ pub fn Puzzle.pad(self, place: Place) -> read Pad {
 pub fn Puzzle.press(edit self, key: Key, now: Duration) {
   claim if @is_solved() and not (old self).is_solved() { @best is not none }
 
+  // On either line, a key is added to those that are played, unless it does nothing there.
+  spec before = (old self).pad(old @focus)
+  claim @focus == old @focus
+  claim if (old self).is_solved() or before.line.after(key) == before.line {
+    @pad(@focus) == before
+  } else {
+    @pad(@focus).keys == before.keys + [Keystroke { key, time: now }]
+  }
+
   if @is_solved() { return }
   edit pad = if @focus is :scratch { @scratch } else { @invitation }
   for correction in pad.press(@level.design.habits, key, now) {
@@ -64,7 +97,7 @@ pub fn Puzzle.press(edit self, key: Key, now: Duration) {
   }
 
   if @notes.size > notes_kept { @notes.remove_range(0, @notes.size - notes_kept) }
-  if @is_solved() {
+  if @level.is_solved_by(@invitation.line) {
     used = @invitation.keys.size
     @best = min(@best else used, used)
   }
@@ -72,6 +105,14 @@ pub fn Puzzle.press(edit self, key: Key, now: Duration) {
 
 // Takes back the last key, along with the corrections that it set off.
 pub fn Puzzle.undo(edit self) {
+  spec before = (old self).pad(old @focus)
+  claim @focus == old @focus
+  claim if (old self).is_solved() or before.keys.is_empty() {
+    @pad(@focus).keys == before.keys
+  } else {
+    @pad(@focus).keys == before.keys[..before.keys.size - 1]
+  }
+
   if @is_solved() { return }
   edit pad = if @focus is :scratch { @scratch } else { @invitation }
   pad.undo(@level.design.habits)
@@ -87,5 +128,30 @@ pub fn Puzzle.toggle_hint(edit self) { @shows_hint = not @shows_hint }
 
 // Empties the line that has the focus, without waking the gremlin.
 pub fn Puzzle.wipe(edit self) {
+  claim @focus == old @focus and @pad(@focus) == Pad {}
+
   if @focus is :scratch { @scratch = Pad {} } else { @invitation = Pad {} }
+}
+
+// Nothing calls this. It proves that whatever she has done so far, and however fast she types, she
+// can wipe the invitation and solve it by pressing the keys of the level's solution.
+pub fn can_be_solved(take puzzle: Puzzle, times: [Duration]) -> Bool {
+  require times.size == puzzle.level.solution.size
+  claim result
+
+  level = copy puzzle.level
+  if puzzle.focus is :scratch { puzzle.switch_lines() }
+  puzzle.wipe()
+  for at, key in level.solution {
+    invariant puzzle.level == level and puzzle.focus is :invitation
+    invariant puzzle.is_solved()
+      or puzzle.invitation.line == editor.played(level.design.habits, level.solution[..at])
+    invariant puzzle.invitation.keys.size <= at
+
+    puzzle.press(key, times[at])
+  }
+
+  prove level.solution[..level.solution.size] == level.solution
+  prove editor.played(level.design.habits, level.solution).text == level.design.invitation.bytes
+  puzzle.is_solved() and puzzle.best is some(best) and best <= level.par()
 }
