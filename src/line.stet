@@ -39,6 +39,13 @@ pub fn Line.splice_for(self, key: Key) -> Splice? {
 }
 
 pub fn Line.after(self, key: Key) -> Line {
+  // Flashes follow `splice_for`, so a key mustn't change the text in any other way.
+  claim if @splice_for(key) is some(splice) {
+    result.text == @text[..splice.from] + splice.text + @text[splice.to..]
+  } else {
+    result.text == @text
+  }
+
   if @splice_for(key) is some(splice) { return @spliced(splice) }
   caret = match key {
     :left if @caret > 0 => @caret - 1

@@ -14,6 +14,19 @@ pub spec fn line_after(order: [Habit], strokes: [Keystroke]) -> Line {
   editor.played(order, strokes.map(stroke => stroke.key))
 }
 
+// Only proofs call this, since a claim can't call `press`. To a proof, it's none if that panics.
+fn Pad.after(self, order: [Habit], stroke: Keystroke) -> Pad? {
+  var next = copy self
+  _ = next.press(order, stroke.key, stroke.time)
+  next
+}
+
+// An empty pad after these keystrokes, with no undo among them.
+pub spec fn replayed(order: [Habit], strokes: [Keystroke]) -> Pad? {
+  last = strokes.last() else return Pad {}
+  (try replayed(order, strokes[..strokes.size - 1])).after(order, last)
+}
+
 // The line is what these habits make of its keys, and each of those did something.
 pub spec fn Pad.is_played_with(self, order: [Habit]) -> Bool {
   @line == line_after(order, @keys) and every at, stroke in @keys {
@@ -21,13 +34,26 @@ pub spec fn Pad.is_played_with(self, order: [Habit]) -> Bool {
   }
 }
 
+// The flashes of `before` that weren't over have moved with their text, through the key's own
+// change and then its corrections. After them comes a new flash for each of those corrections.
+pub spec fn Pad.flashes_after(self, before: Pad, stroke: Keystroke, steps: [Correction]) -> Bool {
+  kept = before.flashes.filter(flash => flash.phase(stroke.time) is not :over)
+  typed = before.line.splice_for(stroke.key)
+  kept.size <= @flashes.size
+    and flashes.show_each(@flashes[kept.size..], steps, stroke.time)
+    and every at, was in kept {
+      pressed = if typed is some(splice) { was.span().after(splice) } else { was.span() }
+      @flashes[at].is_moved(was, pressed.after_all(steps))
+    }
+}
+
 pub fn Pad.press(edit self, order: [Habit], key: Key, now: Duration) -> List<Correction> {
-  proved require @is_played_with(order)
-  claim @is_played_with(order)
+  claim if (old self).is_played_with(order) { @is_played_with(order) }
   claim if editor.respond(order, old @line, key) is some(response) {
     @keys == old @keys + [Keystroke { key, time: now }]
       and @line == response.line
       and result == response.corrections
+      and @flashes_after(old self, Keystroke { key, time: now }, result)
   } else {
     self == old self and result.is_empty()
   }
@@ -46,10 +72,12 @@ pub fn Pad.press(edit self, order: [Habit], key: Key, now: Duration) -> List<Cor
 pub fn Pad.undo(edit self, order: [Habit]) {
   proved require @is_played_with(order)
   claim @is_played_with(order) and @keys == (old @keys)[..max(old @keys.size - 1, 0)]
+  claim replayed(order, @keys) == self
 
   var earlier = Pad {}
   for at, stroke in @keys[..max(@keys.size - 1, 0)] {
     invariant earlier.is_played_with(order) and earlier.keys == @keys[..at]
+    invariant replayed(order, earlier.keys) == earlier
 
     _ = earlier.press(order, stroke.key, stroke.time)
   }

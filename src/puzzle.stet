@@ -3,7 +3,7 @@ import ./editor { Correction }
 import ./habits { Habit }
 import ./level { Level }
 import ./line { Key }
-import ./pad { Keystroke, Pad, line_after }
+import ./pad { Keystroke, Pad, line_after, replayed }
 
 pub table Place | title: Str {
   invitation    | "Invitation"
@@ -29,6 +29,9 @@ pub type Puzzle {
   // After any keys, undos and wipes, each line is what the level's habits make of its keys.
   claim @invitation.is_played_with(@level.design.habits)
   claim @scratch.is_played_with(@level.design.habits)
+  // Its flashes are those of its keys too, so an undo loses none that belong to the keys before it.
+  claim replayed(@level.design.habits, @invitation.keys) == @invitation
+  claim replayed(@level.design.habits, @scratch.keys) == @scratch
   // A finished invitation has the focus, so that it can be wiped, and has been scored.
   claim if @is_solved() {
     @focus is :invitation and @best is some(best) and best <= @invitation.keys.size
@@ -88,6 +91,12 @@ pub fn Puzzle.press(edit self, key: Key, now: Duration) {
     @pad(@focus) == before
   } else {
     @pad(@focus).keys == before.keys + [Keystroke { key, time: now }]
+  }
+
+  // On either line, each correction gets its flash, and no earlier flash is dropped or left behind.
+  claim if not (old self).is_solved()
+      and editor.respond(@level.design.habits, before.line, key) is some(response) {
+    @pad(@focus).flashes_after(before, Keystroke { key, time: now }, response.corrections)
   }
 
   if @is_solved() { return }
