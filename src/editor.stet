@@ -103,6 +103,7 @@ pub fn respond(habits: [Habit], line: Line, key: Key) -> Response? {
   var response = Response { pressed, corrections: [], line: pressed }, round: Size = 0
   while response.play_round(habits, key, round) {
     invariant misses_no_turn(response, habits, key, (round, 0))
+    invariant round <= response.corrections.size
     decreases (if round == 0 { 1 } else { 0 }, response.line.text.size)
 
     round += 1
@@ -121,6 +122,7 @@ fn Response.play_round(edit self, habits: [Habit], key: Key, round: Size) -> Boo
   claim follows_order(@corrections, habits, key)
   claim every step in @corrections { step.round <= round }
   claim if result and round > 0 { @line.text.size < (old @line).text.size }
+  claim if result { @corrections.size > old @corrections.size }
   claim result or is_settled(habits, key, @line)
 
   var has_changed = false

@@ -79,6 +79,7 @@ pub fn follow(edit flashes: List<Flash>, splice: Splice) {
 
 // Adds a flash for each correction that one key set off.
 pub fn add(edit flashes: List<Flash>, corrections: [Correction], now: Duration) {
+  proved require every step in corrections { step.splice.to <= step.before.text.size }
   spec earlier = old flashes
   claim flashes.size == earlier.size + corrections.size
   claim every at, was in earlier { flashes[at].is_moved(was, was.span().after_all(corrections)) }

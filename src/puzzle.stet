@@ -82,6 +82,9 @@ pub fn Puzzle.pad(self, place: Place) -> read Pad {
 
 // A solved puzzle ignores keys, so that one key too many can't spoil it.
 pub fn Puzzle.press(edit self, key: Key, now: Duration) {
+  // She always gets to type again. Those two panic only for a position beyond 2^56.
+  claim terminates
+  claim never panics except [line.Splice.moved, line.Splice.new_end]
   claim if @is_solved() and not (old self).is_solved() { @best is not none }
 
   // On either line, a key is added to those that are played, unless it does nothing there.
@@ -114,6 +117,8 @@ pub fn Puzzle.press(edit self, key: Key, now: Duration) {
 
 // Takes back the last key, along with the corrections that it set off.
 pub fn Puzzle.undo(edit self) {
+  claim terminates
+  claim never panics except [line.Splice.moved, line.Splice.new_end]
   spec before = (old self).pad(old @focus)
   claim @focus == old @focus
   claim if (old self).is_solved() or before.keys.is_empty() {
