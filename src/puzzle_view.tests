@@ -324,3 +324,12 @@ test "Ctrl-G shows the hint, which stays while she types, and hides it again" {
   expect player.send("\x07Come ").text().contains(hint)
   expect not player.send("\x07").text().contains(hint)
 }
+
+test "every key that a solution could need can be typed at the terminal" {
+  for code in 32..=126 {
+    var player = Player.on_level(1)
+    key = Key.char(Printable(code))
+    player.send(key_bytes(key))
+    expect player.current.invitation.keys.map(stroke => stroke.key) == [key]
+  }
+}
