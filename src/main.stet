@@ -7,7 +7,12 @@ import screen_io { ScreenIo }
 import terminal
 import extra/term_ui as ui
 import ./game { Game }
+import ./gremlin_view
+import ./puzzle_view
 import ./view
+
+// The panel of rules is drawn only where it's proved to wait for a score.
+claim never uses gremlin_view.rules except [puzzle_view.show]
 
 // Type a party invitation, in spite of the editor's secret corrections.
 data Options is cli.Cli {}

@@ -11,6 +11,13 @@ const muted = Style { dim: true }
 const success = Style { color: :green, bold: true }
 
 pub fn show(edit current: Puzzle, number: Int) {
+  // The panel of rules is drawn when the puzzle has a score and never before, and has its habits.
+  claim before gremlin_view.rules(order) {
+    (old current).best is not none and order == (old current).level.design.habits
+  }
+
+  claim if (old current).best is not none { gremlin_view.rules called }
+
   header(current, number)
   pad_panel(current, :invitation)
   if not current.is_solved() { pad_panel(current, :scratch) }

@@ -9,6 +9,13 @@ import ./puzzle_view
 // This runs again after every key or timer, so change the state only inside a handler, such as
 // `if ui.is_pressed(…)` or `if ui.every(…)`.
 pub fn show(edit state: Game) {
+  // No key, in a puzzle or in the menu, changes a level or takes away a score.
+  claim state.puzzles.size == (old state).puzzles.size
+  claim every at, was in (old state).puzzles {
+    state.puzzles[at].level == was.level
+      and if was.best is not none { state.puzzles[at].best is not none }
+  }
+
   if state.is_playing { play(edit state) } else { menu(edit state) }
   ui.key_help()
 }
