@@ -35,3 +35,14 @@ pub fn level_with(order: [Habit]) -> Level {
 
   Level.verified(design) else panic("a habit changed 123")
 }
+
+// What a terminal sends for a key.
+pub table key_bytes(key: Key) -> Text {
+  :char(char) => "{Char(char)}"
+  :left       => "\x1b[D"
+  :right      => "\x1b[C"
+  :home       => "\x1b[H"
+  :end        => "\x1b[F"
+  :backspace  => "\x7f"
+  :delete     => "\x1b[3~"
+}

@@ -37,3 +37,12 @@ test "it says so if there's no terminal" {
   Terminal.attached = false
   expect main() == 1 and Log.lines.any(line => line.contains("can't use the terminal"))
 }
+
+// A Session stays suspended for good, so the tests of the view can't try this.
+test "the game goes on after Ctrl-Z has suspended it in the menu" {
+  run_as_written()
+  Stdin.after(1s, "\x1a")
+  Stdin.after(2s, "\rCoem ot ym paryt!")
+  Stdin.after(3s, "\x03")
+  expect main() == 130 and Stdout.out.contains("Swapper")
+}

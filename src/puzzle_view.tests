@@ -3,7 +3,7 @@ import random
 import ./editor
 import ./flashes
 import ./habits
-import ./helpers { BusyKey, level_with }
+import ./helpers { BusyKey, key_bytes, level_with }
 import ./ink { Ink, InkedLine }
 import ./levels
 
@@ -100,16 +100,6 @@ test "a letter that's eaten flashes the gap, and is shown under it" {
 test "a change that's out of sight flashes the arrow on its side" {
   var player = Player.on_level(9)
   expect flashing(player.send("{"12".repeat(60)} {home}")) == [(78, "›", :cyan)]
-}
-
-table key_bytes(key: Key) -> Text {
-  :char(char) => "{Char(char)}"
-  :left       => left
-  :right      => "\x1b[C"
-  :home       => home
-  :end        => "\x1b[F"
-  :backspace  => "\x7f"
-  :delete     => delete
 }
 
 test "every correction has its moment on the screen, in its habit's color" (

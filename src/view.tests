@@ -1,3 +1,11 @@
+import extra/tui
+import ./habits { Habit }
+import ./helpers { BusyKey, key_bytes, level_with }
+import ./level { Level }
+import ./levels
+import ./line { Key, Line }
+import ./model
+
 const down = "\x1b[B"
 const escape = "\x1b"
 
@@ -58,4 +66,184 @@ test "no keys and no size of screen break the game" (choices: List<u8>, columns:
   }
 
   expect state.puzzles.map(played => played.level) == Game.new().puzzles.map(fresh => fresh.level)
+}
+
+type Player { state: Game, session: ui.Session }
+
+// Returns the screen after these keys, and a moment's thought.
+fn Player.send(edit self, keys: Str) -> tui.Frame {
+  @session.send_keys(keys)
+  _ = @session.render((edit provider) => with ui.View = edit provider { show(edit @state) })
+  @session.advance(200ms)
+  @session.render((edit provider) => with ui.View = edit provider { show(edit @state) })
+}
+
+table Command  | bytes: Str {
+  switch_lines | "\t"
+  hint         | "\x07"
+  undo         | "\x1a"
+  wipe         | "\x15"
+  enter        | "\r"
+  leave        | "\x1b"
+}
+
+// `answer` is all but the last key of the level's solution, and `finish` is that key.
+type Move = press(BusyKey) | command(Command) | answer | finish
+
+// What a player can know of one level. `lines` has each line's history, with the invitation first.
+data Progress {
+  lines: [List<Line>; 2] = [[Line {}], [Line {}]],
+  focus: Size = 0,
+  was_solved: Bool = false,
+}
+
+fn Progress.is_solved(self, played: Level) -> Bool {
+  @lines[0].last()?.text == played.design.invitation.bytes
+}
+
+fn Progress.press(edit self, played: Level, key: Key) {
+  if @is_solved(played) { return }
+  edit past = @lines[@focus]
+  outcome = model.press(played.design.habits, past[past.size - 1], key) else return
+  past.push(outcome.line)
+  if @is_solved(played) { @was_solved = true }
+}
+
+fn Progress.obey(edit self, played: Level, command: Command) {
+  if command is :wipe { @lines[@focus] = [Line {}] }
+  if @is_solved(played) { return }
+  if command is :switch_lines { @focus = 1 - @focus }
+  if command is :undo and @lines[@focus].size > 1 { _ = @lines[@focus].pop() }
+}
+
+// The screen has these habits' rules, whole and in order, and no word of any other's.
+fn expect_rules(frame: tui.Frame, order: [Habit]) {
+  (screen, small) = (frame.text(), frame.text().lower_ascii())
+  for habit in Habit.all {
+    expect small.contains(habit.title.lower_ascii()) == order.has(habit)
+    expect screen.contains(habit.rule) == order.has(habit)
+  }
+
+  rows = screen.lines().filter(row => row.starts_with("│ #"))
+  expect rows.size == order.size
+  for slot, habit in order {
+    expect rows[slot].contains("#{slot + 1} {habit.title.pad_end(7)} {habit.rule}")
+  }
+}
+
+// Opens a level and makes these moves. Returns how many levels the model says were solved.
+fn expect_rules_only_when_solved(first: Size, moves: [Move]) -> ignorable Size {
+  var player = Player {
+    state: Game { ..Game.new(), selected: first, is_playing: true },
+    session: ui.Session.new((80, 24)),
+  }
+
+  var progress = List.filled(levels.all.size, Progress {}), at = first, is_playing = true
+  expect_rules(player.send(""), [])
+  for move in moves {
+    played = levels.all[at]
+    keys: List<Key> = match move {
+      :press(busy) => [busy.key()]
+      :answer => copy played.solution[..played.par() - 1]
+      :finish => copy played.solution.last_items(1)
+      :command(_) => []
+    }
+
+    // In the menu, some of these keys would choose another level, and Ctrl-Z would suspend the
+    // game.
+    if not is_playing and (not keys.is_empty() or move is :command(:undo)) { continue }
+    for key in keys { progress[at].press(played, key) }
+    var bytes = keys.map(key => key_bytes(key)).join("")
+    if move is :command(command) {
+      bytes = command.bytes
+      if not is_playing {
+        is_playing = command is :enter
+      } else if command is :leave {
+        is_playing = false
+      } else if command is :enter and progress[at].is_solved(played) {
+        if at + 1 < levels.all.size { at += 1 } else { is_playing = false }
+      } else {
+        progress[at].obey(played, command)
+      }
+    }
+
+    is_revealed = is_playing and progress[at].was_solved
+    expect_rules(player.send(bytes), if is_revealed { levels.all[at].design.habits } else { [] })
+  }
+
+  progress.count(known => known.was_solved)
+}
+
+test "a level's rules are on the screen just when she has solved it, whatever she does" (
+  number: u8,
+  moves: List<Move>,
+  later_moves: List<Move>,
+) {
+  // Moves that are drawn seldom solve a level, so there's an attempt in the middle.
+  attempt: List<Move> = [:command(:wipe), :answer, :finish]
+  expect_rules_only_when_solved(
+    number % levels.all.size,
+    copy moves.first_items(15) + attempt + later_moves.first_items(15),
+  )
+}
+
+test "no hint, scratch line, near miss or other level gives the rules away, or hides them again" {
+  first = each(0..levels.all.size)
+  start: List<Move> = each([], [:command(:hint)])
+  on_scratch: List<Move> = [:command(:switch_lines), :answer, :finish, :command(:switch_lines)]
+  near_miss: List<Move> = [
+    :answer,
+    :command(:leave),
+    :command(:enter),
+    :command(:undo),
+    :command(:wipe),
+  ]
+  afterward = [
+    Command.hint,
+    :undo,
+    :leave,
+    :enter,
+    :wipe,
+    :hint,
+    :switch_lines,
+    :undo,
+    :switch_lines,
+  ].map(command => Move.command(command))
+  onward: List<Move> = [:answer, :finish, :command(:enter), :command(:hint), :answer]
+  moves = start + on_scratch + near_miss + [:answer, :finish] + afterward + onward
+  expect expect_rules_only_when_solved(first, moves) == 1
+}
+
+// This catches a leak by any route, such as a name, a color or a remark that depends on a habit.
+test "until a habit acts, nothing on the screen says which one it is" (
+  others: List<Habit>,
+  moves: List<Move>,
+) {
+  orders = Habit.all.map(habit => copy others.first_items(3) + [habit])
+  var players = orders.map(order => Player {
+    state: Game { puzzles: [Puzzle.new(level_with(order))] },
+    session: ui.Session.new((80, 24)),
+  })
+
+  opening: List<Move> = [:command(:leave), :command(:enter), :command(:hint)]
+  for move in opening + moves.first_items(20) {
+    if move is :command(:undo) and not players[0].state.is_playing { continue }
+    bytes = match move {
+      :press(busy) => key_bytes(busy.key())
+      :command(command) => "{command.bytes}"
+      :answer => "12"
+      :finish => "4"
+    }
+
+    var frames = List<tui.Frame>()
+    for edit player in players { frames.push(player.send(bytes)) }
+
+    // Players who have seen the same corrections have to be looking at the same screen.
+    for at, player in players {
+      twin = players.find_where(
+        other => other.state.puzzles[0].notes == player.state.puzzles[0].notes
+      ) else panic("she's her own twin")
+      expect frames[at].runs() == frames[twin].runs()
+    }
+  }
 }
