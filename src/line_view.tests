@@ -45,6 +45,10 @@ test "however a line is scrolled, a flash lights its own letters, and the arrow 
       (row, lit) = top_row(drawn(pad, columns, true))
       expect lit.char_list() == wanted
       expect letters(row) == letters(plain)
+
+      // The mark underneath is where the flash begins, or under the arrow that stands for that.
+      under = drawn(pad, columns, true).text().lines()[1].find('^')
+      expect under == if from < shown.0 { 0 } else { min(from - shown.0 + 1, columns - 1) }
       expect drawn(pad, columns, false).runs() == drawn(pad, columns, true).runs()
     }
   }
