@@ -55,6 +55,10 @@ pub type Puzzle {
   claim every method {
     if old @best is none and @best is not none { @is_solved() }
   }
+  // A new score is the number of keys that finished the invitation, and is never a worse one.
+  claim every method {
+    if @best != old @best { @is_solved() and @best == @invitation.keys.size }
+  }
   claim every method {
     if old @best is some(was) { @best is some(now) and now <= was }
   }
