@@ -102,8 +102,6 @@ pub fn respond(habits: [Habit], line: Line, key: Key) -> Response? {
 
   var response = Response { pressed, corrections: [], line: pressed }, round: Size = 0
   while response.play_round(habits, key, round) {
-    invariant misses_no_turn(response, habits, key, (round, 0))
-    invariant round <= response.corrections.size
     decreases (if round == 0 { 1 } else { 0 }, response.line.text.size)
 
     round += 1

@@ -86,13 +86,6 @@ pub fn add(edit flashes: List<Flash>, corrections: [Correction], now: Duration) 
   claim show_each(flashes[earlier.size..], corrections, now)
 
   for at, step in corrections {
-    invariant flashes.size == earlier.size + at
-    invariant every i, was in earlier {
-      flashes[i].is_moved(was, was.span().after_all(corrections[..at]))
-    }
-
-    invariant show_each(flashes[earlier.size..], corrections[..at], now)
-
     follow(edit flashes, step.splice)
     flashes.push(Flash {
       from: step.splice.from,

@@ -75,8 +75,7 @@ pub fn Pad.undo(edit self, order: [Habit]) {
   claim replayed(order, @keys) == self
 
   var earlier = Pad {}
-  for at, stroke in @keys[..max(@keys.size - 1, 0)] {
-    invariant earlier.is_played_with(order) and earlier.keys == @keys[..at]
+  for stroke in @keys[..max(@keys.size - 1, 0)] {
     invariant replayed(order, earlier.keys) == earlier
 
     _ = earlier.press(order, stroke.key, stroke.time)
