@@ -26,6 +26,10 @@ pub spec data Span { from: Int, to: Int }
 
 pub spec fn Flash.span(self) -> Span { Span { from: @from, to: @to } }
 
+spec fn written_by(step: Correction) -> Span {
+  Span { from: step.splice.from, to: step.splice.from + step.splice.text.size }
+}
+
 // Where some text is after a splice. If the splice cuts into it, it takes in the new text.
 pub spec fn Span.after(self, splice: Splice) -> Span {
   growth = splice.text.size - (splice.to - splice.from)
@@ -47,8 +51,7 @@ pub spec fn Flash.is_moved(self, was: Flash, span: Span) -> Bool {
 // There's a flash for each correction, in its turn, wherever the later ones have left its text.
 pub spec fn show_each(added: [Flash], steps: [Correction], now: Duration) -> Bool {
   added.size == steps.size and every at, step in steps {
-    written = Span { from: step.splice.from, to: step.splice.from + step.splice.text.size }
-    added[at].span() == written.after_all(steps[at + 1..])
+    added[at].span() == written_by(step).after_all(steps[at + 1..])
       and added[at].slot == step.slot
       and added[at].start == now + chain_step * at
   }
@@ -109,8 +112,7 @@ pub spec fn writer_of(position: Int, steps: [Correction]) -> Int? {
   if position < end { before.size } else { writer_of(position - end + splice.to, before) }
 }
 
-// No character that the gremlin wrote is left outside the flashes, and none that it didn't write is
-// blamed on it.
+// A key's flashes cover every character that its corrections wrote, and no other.
 pub proof fn flashes_cover_what_was_written(
   added: [Flash],
   steps: [Correction],
@@ -129,9 +131,7 @@ pub proof fn flashes_cover_what_was_written(
 
 proof fn traced(steps: [Correction], position: Int) {
   claim every at, step in steps {
-    span = Span { from: step.splice.from, to: step.splice.from + step.splice.text.size }.after_all(
-      steps[at + 1..]
-    )
+    span = written_by(step).after_all(steps[at + 1..])
     (if writer_of(position, steps) == at { span.from <= position < span.to })
       and if span.from <= position < span.to { writer_of(position, steps) is not none }
   }

@@ -86,7 +86,7 @@ pub fn Puzzle.pad(self, place: Place) -> read Pad {
 
 // A solved puzzle ignores keys, so that one key too many can't spoil it.
 pub fn Puzzle.press(edit self, key: Key, now: Duration) {
-  // She always gets to type again. Those two panic only for a position beyond 2^56.
+  // She always gets to type again. The two exceptions panic only for a position beyond 2^56.
   claim terminates
   claim never panics except [line.Splice.moved, line.Splice.new_end]
   claim if @is_solved() and not (old self).is_solved() { @best is not none }
@@ -113,6 +113,9 @@ pub fn Puzzle.press(edit self, key: Key, now: Duration) {
   }
 
   if @notes.size > notes_kept { @notes.remove_range(0, @notes.size - notes_kept) }
+
+  // This can't call `is_solved`, since a finished invitation has to be scored before a method is
+  // called.
   if @level.is_solved_by(@invitation.line) {
     used = @invitation.keys.size
     @best = min(@best else used, used)
@@ -137,12 +140,19 @@ pub fn Puzzle.undo(edit self) {
 }
 
 pub fn Puzzle.switch_lines(edit self) {
+  claim @invitation == old @invitation and @scratch == old @scratch
+  claim (@focus == old @focus) == @is_solved()
+
   if not @is_solved() {
     @focus = if @focus is :scratch { :invitation } else { :scratch }
   }
 }
 
-pub fn Puzzle.toggle_hint(edit self) { @shows_hint = not @shows_hint }
+pub fn Puzzle.toggle_hint(edit self) {
+  claim @invitation == old @invitation and @scratch == old @scratch and @focus == old @focus
+
+  @shows_hint = not @shows_hint
+}
 
 // Empties the line that has the focus, without waking the gremlin.
 pub fn Puzzle.wipe(edit self) {
@@ -171,5 +181,7 @@ pub fn can_be_solved(take puzzle: Puzzle, times: [Duration]) -> Bool {
 
   prove level.solution[..level.solution.size] == level.solution
   prove editor.played(level.design.habits, level.solution).text == level.design.invitation.bytes
-  puzzle.is_solved() and puzzle.best is some(best) and best <= level.par()
+  puzzle.is_solved()
+    and puzzle.best is some(best)
+    and best <= puzzle.invitation.keys.size <= level.par()
 }
