@@ -179,7 +179,6 @@ pub fn can_be_solved(take puzzle: Puzzle, times: [Duration]) -> Bool {
     puzzle.press(key, times[at])
   }
 
-  prove level.solution[..level.solution.size] == level.solution
   prove editor.played(level.design.habits, level.solution).text == level.design.invitation.bytes
   puzzle.is_solved()
     and puzzle.best is some(best)
