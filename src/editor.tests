@@ -22,6 +22,20 @@ test "a habit sees what earlier habits did to the key" {
   expect typed([:hoarder, :swapper], "ab ") == "ab|"
 }
 
+test "the Snipper goes by where a key was typed, even if it has been eaten or stolen" {
+  expect chain([:muncher, :snipper], "Yummy |", "w") == [(0, 0, "Yummy |")]
+  expect chain([:muncher, :snipper], "Yummy|", "w") == [(0, 0, "Yummy|"), (0, 1, "Yumy|")]
+  expect chain([:muncher, :snipper], "too |eel", "w") == [(0, 0, "too |eel"), (0, 1, "too |el")]
+  expect chain([:hoarder, :snipper], "too |eel", " ") == [(0, 0, "too |eel")]
+  expect chain([:hoarder, :snipper], "too|", " ") == [(0, 0, "too|"), (0, 1, "to|")]
+}
+
+test "once a key's character has gone, an equal one before the caret isn't taken for it" {
+  expect chain([:hoarder, each(Habit.swapper, Habit.texter)], "to |", " ") == [(0, 0, "to |")]
+  expect chain([:snipper, :muncher], "m|", "m") == [(0, 0, "m|")]
+  expect chain([:snipper, :husher], "A|", "A") == [(0, 0, "A|")]
+}
+
 test "a key that does nothing wakes no habit" {
   expect respond([:shouter], read_line("|ada"), each(Key.left, Key.home, Key.backspace)) is none
 }
