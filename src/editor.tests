@@ -115,3 +115,28 @@ test "any two habits do what the plain gremlin does" {
     current = expect_as_model(habits, current, key)
   }
 }
+
+test "any two habits do what the plain gremlin does, for a key beside its twin or a word" {
+  habits = [each(Habit.all), each(Habit.all)]
+  text = "to  see!m AA rr vv".bytes
+  for caret in 0..=text.size {
+    for key in keys("emAiv !") {
+      expect_as_model(habits, Line { text: copy text, caret }, key)
+    }
+  }
+}
+
+// This doesn't rest on the plain gremlin, which could share a misreading with the real one.
+test "in any order of habits, typing changes no text but the word at the caret" {
+  typing_habits = Habit.all.filter(habit => habit is not :smudger)  // That one works anywhere.
+  habits = [each(typing_habits), each(typing_habits)]
+  text = "too  see!mm AA to ".bytes
+  for caret in 0..=text.size {
+    from = text[..caret].find_last_where(char => not char.is_letter()).map(at => at + 1) else 0
+    to = caret + (text[caret..].find_where(char => not char.is_letter()) else text.size - caret)
+    for key in keys("omA !") {
+      after = respond(habits, Line { text: copy text, caret }, key)?.line.text else panic("no key")
+      expect after.starts_with(text[..from]) and after[from..].ends_with(text[to..])
+    }
+  }
+}

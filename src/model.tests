@@ -15,10 +15,17 @@ pub fn press(order: [Habit], before: Line, key: Key) -> Outcome? {
   if pressed == before { return none }
   var line = pressed, fixes = List<(Size, Change)>()
   var turns = List.filled_by(order.size, slot => slot)
+
+  // Where the character that she typed is, until a habit replaces or removes it.
+  var mine: Int? = if key is :char(_) { before.caret } else { none }
   loop {
     fixed_so_far = fixes.size
     for slot in turns {
-      fix = wish(order[slot], key, line) else continue
+      fix = wish(order[slot], key, mine, line) else continue
+      if mine is some(at) and at >= fix.from {
+        mine = if at < fix.to { none } else { at + fix.text.size - (fix.to - fix.from) }
+      }
+
       line = changed(line, fix)
       fixes.push((slot, fix))
     }
@@ -74,10 +81,10 @@ const shorthands: List<(Text, Text)> = [
 const lookalikes: List<(Text, Text)> = [("ri", "n"), ("rn", "m"), ("vv", "w")]
 
 // Tries every piece of the line, from the left, for one that the habit wants to replace.
-fn wish(habit: Habit, key: Key, line: Line) -> Change? {
+fn wish(habit: Habit, key: Key, mine: Int?, line: Line) -> Change? {
   for from in 0..=line.text.size {
     for to in from..=min(from + 3, line.text.size) {
-      text = replacement(habit, key, line, from, to) else continue
+      text = replacement(habit, key, mine, line, from, to) else continue
       return Change { from, to, text: copy text.bytes }
     }
   }
@@ -85,20 +92,24 @@ fn wish(habit: Habit, key: Key, line: Line) -> Change? {
   none
 }
 
-fn replacement(habit: Habit, key: Key, line: Line, from: Size, to: Size) -> Text? {
+fn replacement(habit: Habit, key: Key, mine: Int?, line: Line, from: Size, to: Size) -> Text? {
   (text, caret) = (line.text, line.caret)
   piece = text[from..to].utf8_lossy()
   is_letters = piece.bytes.all(char => char.is_letter())
   is_back = key is :left | :home
-  is_typed = key is :char(char) and text[..caret].last() == char
-  is_the_key = is_typed and (from, to) == (caret - 1, caret)
-  ends_word = is_typed and to == caret - 1 and is_letters and not has_letter(text, to)
+  is_the_key = mine == from and piece.size == 1
+  ends_word = mine == to and is_letters and not has_letter(text, to)
+
+  // A letter is typed in any word that it touches. Anything else has to follow a letter.
+  typed_at = mine else caret
+  is_typed_in = key is :char(char)
+    and (char.is_letter() or has_letter(text, typed_at - 1))
+    and reaches(text, from, typed_at)
   is_pair = is_letters and piece.size == 2
   is_repeat = is_pair and piece[0] == piece[1]
   match habit {
     :swapper if ends_word and is_pair and not is_repeat => "{piece[1..]}{piece[..1]}"
-    :snipper if key is :char(_) and is_repeat and reaches(text, from, max(caret - 1, 0)) =>
-      "{piece[..1]}"
+    :snipper if is_typed_in and is_repeat => "{piece[..1]}"
     :husher if is_the_key and piece != piece.lower_ascii() => piece.lower_ascii()
     :shouter if is_back and (from, to) == (caret, caret + 1) and is_letters => if piece
         == piece.lower_ascii() {
