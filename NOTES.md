@@ -15,6 +15,8 @@
 ## Other rules that a player would notice
 - After a key, each habit has one turn, in order, and sees what the earlier ones did. Only the Smudger
   then goes round again. A habit that can repeat has to shorten the line.
+- Once a habit has taken or changed a typed character, later ones don't see it typed: a stolen space
+  ends no word. The Snipper still wakes, but only for the word that the key was typed in or just after.
 - A word is a run of letters. Typing anything else after one ends it, even in the middle of a word.
 - Left and Home move the caret back. Backspace counts as deleting, and not as moving back.
 - A key that does nothing, such as Left at the start of the line, wakes no habit and isn't counted.

@@ -1,5 +1,5 @@
 // The editor with the gremlin in it: a key is pressed, and then the habits take their turns.
-import ./habits { Habit }
+import ./habits { Cause, Habit }
 import ./line { Key, Line, Splice }
 
 // One change by the habit at `slot` in the level's order.
@@ -7,6 +7,12 @@ pub data Correction { round: Size, slot: Size, before: Line, splice: Splice, aft
 
 // `pressed` is the line as the key left it, and `line` is as the gremlin left it.
 pub data Response { pressed: Line, corrections: List<Correction>, line: Line }
+
+// What a habit is told about the key, when its turn comes after these corrections.
+fn cause_after(key: Key, steps: [Correction]) -> Cause {
+  is_replaced = steps.any(step => step.splice.from < step.before.caret <= step.splice.to)
+  Cause { key, is_intact: not is_replaced }
+}
 
 // The corrections lead from `pressed` to `line` with no gap, and each changes the text only where
 // its splice says. So whoever shows every splice has shown every change.
@@ -37,9 +43,9 @@ spec fn comes_before(step: Correction, round: Int, slot: Int) -> Bool {
 // Each correction is the one that its habit proposes, and they come in the habits' order.
 spec fn follows_order(steps: [Correction], habits: [Habit], key: Key) -> Bool {
   (every i in 1..steps.size { comes_before(steps[i - 1], steps[i].round, steps[i].slot) })
-    and every step in steps {
+    and every at, step in steps {
       step.slot < habits.size
-        and habits[step.slot].propose(key, step.before) == step.splice
+        and habits[step.slot].propose(cause_after(key, steps[..at]), step.before) == step.splice
         and (step.round == 0 or habits[step.slot].is_restless())
     }
 }
@@ -58,7 +64,7 @@ spec fn all_pass(
       if (round == 0 or habit.is_restless())
           and (steps.size == 0 or comes_before(steps[steps.size - 1], round, slot))
           and (round < end.0 or (round == end.0 and slot < end.1)) {
-        habit.propose(key, line) is none
+        habit.propose(cause_after(key, steps), line) is none
       }
     }
   }
@@ -72,9 +78,10 @@ spec fn misses_no_turn(response: Response, habits: [Habit], key: Key, end: (Int,
   }
 }
 
-spec fn is_settled(habits: [Habit], key: Key, line: Line) -> Bool {
+spec fn is_settled(response: Response, habits: [Habit], key: Key) -> Bool {
+  cause = cause_after(key, response.corrections)
   every habit in habits {
-    if habit.is_restless() { habit.propose(key, line) is none }
+    if habit.is_restless() { habit.propose(cause, response.line) is none }
   }
 }
 
@@ -89,7 +96,7 @@ pub fn respond(habits: [Habit], line: Line, key: Key) -> Response? {
     answer.pressed == line.after(key)
       and tells_every_change(answer)
       and follows_order(answer.corrections, habits, key)
-      and is_settled(habits, key, answer.line)
+      and is_settled(answer, habits, key)
   }
 
   // However many rounds one counts, no habit has missed a turn in them.
@@ -121,16 +128,16 @@ fn Response.play_round(edit self, habits: [Habit], key: Key, round: Size) -> Boo
   claim every step in @corrections { step.round <= round }
   claim if result and round > 0 { @line.text.size < (old @line).text.size }
   claim if result { @corrections.size > old @corrections.size }
-  claim result or is_settled(habits, key, @line)
+  claim result or is_settled(self, habits, key)
 
   var has_changed = false
   for slot, habit in habits {
     invariant every step in @corrections { comes_before(step, round, slot) }
     invariant misses_no_turn(self, habits, key, (round, slot))
-    invariant has_changed or (@line == old @line and is_settled(habits[..slot], key, @line))
+    invariant has_changed or (@line == old @line and is_settled(self, habits[..slot], key))
 
     if round > 0 and not habit.is_restless() { continue }
-    splice = habit.propose(key, @line) else continue
+    splice = habit.propose(cause_after(key, @corrections), @line) else continue
     after = @line.spliced(splice)
     @corrections.push(Correction { round, slot, before: @line, splice, after })
     @line = after

@@ -18,31 +18,35 @@ pub table Habit | title: Str | rule: Str {
 // A restless habit also wakes at other habits' corrections, and at its own.
 pub fn Habit.is_restless(self) -> Bool { self is :smudger }
 
+// The key that a habit answers. The character that it typed is intact, and is just before the
+// caret, until a habit replaces or removes it.
+pub data Cause { key: Key, is_intact: Bool = true }
+
 // `line` is as the key and any earlier habits have left it.
-pub fn Habit.propose(self, key: Key, line: Line) -> Splice? {
+pub fn Habit.propose(self, cause: Cause, line: Line) -> Splice? {
   claim if result is some(splice) { splice.to <= line.text.size }
 
   // This is what makes every chain of corrections stop.
   claim if @is_restless() and result is some(splice) { splice.new_end() < splice.to }
 
   match self {
-    :swapper => swap_last_letters(line, try ended_word(key, line))
-    :snipper => if key is :char(_) { cut_repeat(line) } else { none }
-    :husher => if just_typed(key, line) is some('A'..='Z') {
+    :swapper => swap_last_letters(line, try ended_word(cause, line))
+    :snipper => cut_repeat(line, try word_typed_in(cause, line))
+    :husher => if just_typed(cause, line) is some('A'..='Z') {
       flip_case(line, line.caret - 1)
     } else {
       none
     }
-    :shouter => if moves_back(key) { flip_case(line, line.caret) } else { none }
-    :texter => shorten(line, try ended_word(key, line))
-    :muncher => if just_typed(key, line) is some('m' | 'n' | 'w') {
+    :shouter => if moves_back(cause.key) { flip_case(line, line.caret) } else { none }
+    :texter => shorten(line, try ended_word(cause, line))
+    :muncher => if just_typed(cause, line) is some('m' | 'n' | 'w') {
       removal(line.caret - 1)
     } else {
       none
     }
-    :hoarder => if just_typed(key, line) is some(' ') { removal(line.caret - 1) } else { none }
-    :wedger => if key is :backspace | :delete { wedge_space(line) } else { none }
-    :gluer => if moves_back(key) { remove_next_space(line) } else { none }
+    :hoarder => if just_typed(cause, line) is some(' ') { removal(line.caret - 1) } else { none }
+    :wedger => if cause.key is :backspace | :delete { wedge_space(line) } else { none }
+    :gluer => if moves_back(cause.key) { remove_next_space(line) } else { none }
     :smudger => smudge(line)
   }
 }
@@ -61,15 +65,24 @@ fn word_around(line: Line, position: Size) -> Word {
 }
 
 // The key's character, unless an earlier habit has already taken it from before the caret.
-fn just_typed(key: Key, line: Line) -> u8? {
-  :char(char) = key else return none
-  if line.caret > 0 and line.text[line.caret - 1] == char { char } else { none }
+fn just_typed(cause: Cause, line: Line) -> u8? {
+  :char(char) = cause.key else return none
+  if cause.is_intact and line.caret > 0 { char } else { none }
 }
 
 // Anything but a letter ends the word before it, even where that splits a longer word.
-fn ended_word(key: Key, line: Line) -> Word? {
-  char = try just_typed(key, line)
+fn ended_word(cause: Cause, line: Line) -> Word? {
+  char = try just_typed(cause, line)
   if char.is_letter() { none } else { word_around(line, line.caret - 1) }
+}
+
+// The word that a key was typed in or just after, even if an earlier habit has taken its character.
+fn word_typed_in(cause: Cause, line: Line) -> Word? {
+  :char(char) = cause.key else return none
+  if char.is_letter() { return word_around(line, line.caret) }
+  if cause.is_intact { return ended_word(cause, line) }
+  word = word_around(line, line.caret)
+  if word.from < line.caret { word } else { none }
 }
 
 fn moves_back(key: Key) -> Bool { key is :left | :home }
@@ -83,9 +96,7 @@ fn swap_last_letters(line: Line, word: Word) -> Splice? {
   Splice { from: word.to - 2, to: word.to, text: [second, first] }
 }
 
-fn cut_repeat(line: Line) -> Splice? {
-  is_past_word = line.caret > 0 and not line.text[line.caret - 1].is_letter()
-  word = word_around(line, if is_past_word { line.caret - 1 } else { line.caret })
+fn cut_repeat(line: Line, word: Word) -> Splice? {
   for at in word.from + 1..word.to {
     letter = line.text[at]
     if line.text[at - 1] == letter { return Splice { from: at - 1, to: at + 1, text: [letter] } }

@@ -4,7 +4,7 @@ import ./helpers { keys, picture, read_line }
 fn turn(habit: Habit, before: Str, script: Str) -> Text {
   key = keys(script)[0]
   pressed = read_line(before).after(key)
-  splice = habit.propose(key, pressed) else return picture(pressed)
+  splice = habit.propose(Cause { key }, pressed) else return picture(pressed)
   picture(pressed.spliced(splice))
 }
 
@@ -80,7 +80,7 @@ test "the Smudger joins the first pair that looks like one letter, whatever the 
 
 test "no habit proposes a change that changes nothing" (habit: Habit, key: Key, before: Line) {
   pressed = before.after(key)
-  if habit.propose(key, pressed) is some(splice) {
+  if habit.propose(Cause { key }, pressed) is some(splice) {
     expect pressed.spliced(splice).text != pressed.text
   }
 }
