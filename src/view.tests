@@ -78,6 +78,35 @@ fn Player.send(edit self, keys: Str) -> tui.Frame {
   @session.render((edit provider) => with ui.View = edit provider { show(edit @state) })
 }
 
+// Stays on one screen for two seconds, and says whether this text flashed brightly there.
+fn Player.sees_flash(edit self, keys: Str, text: Str) -> Bool {
+  var frames = [@send(keys)] + List.filled_by(9, _ => @send(""))
+  frames.any(
+    frame => frame.runs().any(row => row.any(run => run.style.reverse and run.text == text))
+  )
+}
+
+fn Player.on_level(number: Int) -> Player {
+  Player {
+    state: Game { ..Game.new(), selected: number - 1, is_playing: true },
+    session: ui.Session.new((80, 24)),
+  }
+}
+
+// In the next two tests, rri becomes rn and then m, and the second flash shows the rn.
+test "a flash that's waiting for its turn is shown after a visit to the menu" {
+  var player = Player.on_level(7)
+  expect not player.sees_flash("rri{escape}", "rn")
+  expect player.sees_flash("\r", "rn")
+}
+
+test "a flash on the scratch line is shown when a solved level is started again" {
+  var player = Player.on_level(7)
+  expect player.sees_flash("Housevvarrriirig", "rn")
+  expect not player.sees_flash("\trri\t!", "rn")
+  expect player.sees_flash("\x15", "rn")
+}
+
 table Command  | bytes: Str {
   switch_lines | "\t"
   hint         | "\x07"
@@ -133,11 +162,7 @@ fn expect_rules(frame: tui.Frame, order: [Habit]) {
 
 // Opens a level and makes these moves. Returns how many levels the model says were solved.
 fn expect_rules_only_when_solved(first: Size, moves: [Move]) -> ignorable Size {
-  var player = Player {
-    state: Game { ..Game.new(), selected: first, is_playing: true },
-    session: ui.Session.new((80, 24)),
-  }
-
+  var player = Player.on_level(first + 1)
   var progress = List.filled(levels.all.size, Progress {}), at = first, is_playing = true
   expect_rules(player.send(""), [])
   for move in moves {
