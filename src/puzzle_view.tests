@@ -2,27 +2,38 @@
 import random
 import ./editor
 import ./flashes
+import ./game { Game }
 import ./habits
 import ./helpers { BusyKey, key_bytes, level_with }
 import ./ink { Ink, InkedLine }
+import ./level { Level }
 import ./levels
+import ./view
 
 const left = "\x1b[D"
 const home = "\x1b[H"
 const delete = "\x1b[3~"
+const escape = "\x1b"
 const ctrl_u = "\x15"
 const ctrl_z = "\x1a"
 
-type Player { current: Puzzle, session: ui.Session }
+type Player { state: Game, session: ui.Session }
 
-fn Player.on_level(number: Int) -> Player {
-  Player { current: Puzzle.new(levels.all[number - 1]), session: ui.Session.new((80, 24)) }
+fn Player.new(played: Level) -> Player {
+  Player {
+    state: Game { puzzles: [Puzzle.new(played)], is_playing: true },
+    session: ui.Session.new((80, 24)),
+  }
 }
+
+fn Player.on_level(number: Int) -> Player { Player.new(levels.all[number - 1]) }
+
+fn Player.current(self) -> read Puzzle { @state.puzzles[0] }
 
 // Returns the screen after these keys.
 fn Player.send(edit self, keys: Str) -> ignorable tui.Frame {
   @session.send_keys(keys)
-  @session.render((edit provider) => with ui.View = edit provider { show(edit @current, 1) })
+  @session.render((edit provider) => with ui.View = edit provider { view.show(edit @state) })
 }
 
 test "the screen shows the invitation, and what the gremlin makes of it" {
@@ -47,7 +58,7 @@ test "Tab goes to the scratch line, and Ctrl-U wipes it" {
 test "a paste and a character that isn't ASCII type nothing" {
   var player = Player.on_level(1)
   player.send("é\x1b[200~Come to my party!\x1b[201~")
-  expect player.current.invitation.keys.is_empty()
+  expect player.current().invitation.keys.is_empty()
 }
 
 test "a long line scrolls to keep the caret in sight" {
@@ -58,10 +69,16 @@ test "a long line scrolls to keep the caret in sight" {
   expect at_start.contains("›") and not at_start.contains("Z")
 }
 
-// The screen once this much more time has passed.
+// The screen once this much more time has passed. As on a terminal, each timer draws a frame.
 fn Player.wait(edit self, time: Duration) -> ignorable tui.Frame {
-  @session.advance(time)
-  @send("")
+  var remaining = time
+  loop {
+    step = min(@session.next_timeout() else remaining, remaining)
+    @session.advance(step)
+    remaining -= step
+    frame = @send("")
+    if remaining == 0s { return frame }
+  }
 }
 
 // The column, the text and the color of each run that's flashing brightly, on the invitation's line
@@ -109,8 +126,8 @@ test "every correction has its moment on the screen, in its habit's color" (
   var player = Player.on_level(number % 12 + 1)
   for press in presses.first_items(40) {
     response = editor.respond(
-      player.current.level.design.habits,
-      player.current.invitation.line,
+      player.current().level.design.habits,
+      player.current().invitation.line,
       press.key(),
     ) else continue
     var frame = player.send(key_bytes(press.key()))
@@ -170,11 +187,20 @@ fn expect_drawn(frame: tui.Frame, row: Size, inked: InkedLine, now: Duration) {
   }
 }
 
-type Step = press(Key) | switch_lines | undo | wipe | pause(Duration)
+type Step =
+  | press(Key)
+  | switch_lines
+  | undo
+  | wipe
+  | pause(Duration)
+  | visit_menu
+  | solve_and_retry  // The scratch line is hidden in between.
+  | freeze           // No frame is drawn for a while, as when the program is stopped.
 
-// Takes the steps on the screen and in the model, and compares both lines after each.
+// Takes the steps on the screen and in the model, and compares both lines after each. In the model,
+// time passes only while she can see the lines.
 fn expect_flashes_as_model(order: [habits.Habit], steps: [Step]) {
-  var player = Player { current: Puzzle.new(level_with(order)), session: ui.Session.new((80, 24)) }
+  var player = Player.new(level_with(order))
   var lines = [InkedLine.new(), InkedLine.new()], focus = 0, now = 0s
   var pasts = [List<InkedLine>(), List<InkedLine>()]
   for step in steps {
@@ -200,6 +226,23 @@ fn expect_flashes_as_model(order: [habits.Habit], steps: [Step]) {
         now += time
         player.wait(time)
       }
+      :visit_menu => {
+        expect player.send(escape).text().contains("Levels")
+        player.wait(1s)
+        player.send("\r")
+      }
+      :solve_and_retry => {
+        if focus == 1 { player.send("\t") }
+        expect not player.send("{ctrl_u}123").text().contains("Scratch line")
+        player.wait(1s)
+        (lines[0], pasts[0], focus) = (InkedLine.new(), [], 0)
+        player.send(ctrl_u)
+      }
+      :freeze => {
+        now += 50ms  // That's the one frame at its end.
+        player.session.advance(1s)
+        player.send("")
+      }
     }
 
     expect_drawn(frame, 5, lines[0], now)
@@ -216,11 +259,14 @@ fn busy_steps(seed: u64) -> List<Step> {
   phrases = "rri,vv,aba ,to ,T,m, ,aa,r i←←,←,←←,→,⇤,⇥,⌫,⌦".split(',').list()
   var rng = random.new(seed), steps = List<Step>()
   while steps.count(step => step is :press(_)) < 45 {
-    match rng.below(34) {
+    match rng.below(37) {
       0 => steps.push(:wipe)
       1..=3 => steps.push(:switch_lines)
       4..=12 => steps.push(:pause(50ms * rng.below(9)))
       13..=16 => steps.push(:undo)
+      17 => steps.push(:visit_menu)
+      18 => steps.push(:solve_and_retry)
+      19 => steps.push(:freeze)
       else => steps.extend(presses_of(phrases[rng.below(phrases.size)]))
     }
   }
@@ -243,8 +289,7 @@ test "both lines flash exactly where the model's ink is, on every level" {
 
 test "a key's earlier flash moves when its later correction shortens the line" {
   // The Swapper's flash is to the right of the twins that the Snipper then cuts.
-  var player = Player.on_level(1)
-  player.current = Puzzle.new(level_with([:swapper, :snipper]))
+  var player = Player.new(level_with([:swapper, :snipper]))
   frame = player.send("axabc{home}\x1b[C{delete}\x1b[F ")
   expect frame.text().contains("> acb·") and flashing(frame) == [(margin + 1, "cb", :yellow)]
 }
@@ -264,7 +309,7 @@ test "a full notebook shows the newest corrections" {
 
 test "a level's rules are hidden until its last key, and then stay on the screen" {
   var player = Player.on_level(each(1..=12))
-  level = copy player.current.level
+  level = copy player.current().level
   var screen = player.send("").text()
   expect screen.contains(level.design.greeting)
   for key in level.solution {
@@ -309,7 +354,7 @@ test "Backspace works whichever byte the terminal sends for it" {
 
 test "Ctrl-G shows the hint, which stays while she types, and hides it again" {
   var player = Player.on_level(each(1..=12))
-  hint = copy player.current.level.design.hint
+  hint = copy player.current().level.design.hint
   expect not player.send("").text().contains(hint)
   expect player.send("\x07Come ").text().contains(hint)
   expect not player.send("\x07").text().contains(hint)
@@ -320,6 +365,6 @@ test "every key that a solution could need can be typed at the terminal" {
     var player = Player.on_level(1)
     key = Key.char(Printable(code))
     player.send(key_bytes(key))
-    expect player.current.invitation.keys.map(stroke => stroke.key) == [key]
+    expect player.current().invitation.keys.map(stroke => stroke.key) == [key]
   }
 }
