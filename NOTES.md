@@ -28,7 +28,7 @@
 - Undoing and wiping wake no habit. A wipe can't be undone, and Ctrl-Z suspends only in the menu.
 - Undoing a key takes away its own flashes. Those of earlier keys carry on as if it had never been
   pressed.
-- The corrections in a chain flash one after another, by the clock. They don't wait for a line that's
-  off the screen, as after Esc, or as the scratch line is once the level is solved.
+- The corrections in a chain flash one after another. Flashes wait while their line is off the screen,
+  as after Esc, or as the scratch line is once the level is solved, and go on when it's back.
 - A habit's number and color give its place in the order, even while its rule is hidden.
 - A line can be of any length, and scrolls. A change that's out of sight flashes the arrow on its side.

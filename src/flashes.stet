@@ -8,6 +8,9 @@ pub const bright_time = 700ms
 // The corrections in a chain flash one after another, since they often share a place.
 pub const chain_step = 350ms
 
+// How often a line is drawn while it has flashes.
+pub const frame_time = 50ms
+
 // `from..to` is the text that the habit at `slot` put in. It's empty if the habit only took some
 // out.
 pub data Flash { from: Size, to: Size, slot: Size, replaced: List<u8>, start: Duration }

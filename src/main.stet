@@ -8,11 +8,15 @@ import terminal
 import extra/term_ui as ui
 import ./game { Game }
 import ./gremlin_view
+import ./puzzle
 import ./puzzle_view
 import ./view
 
 // The panel of rules is drawn only where it's proved to wait for a score.
 claim never uses gremlin_view.rules except [puzzle_view.show]
+
+// Only a line's own panel runs its clock, so its flashes wait while it's off the screen.
+claim never uses puzzle.Puzzle.tick except [puzzle_view.pad_panel]
 
 // Type a party invitation, in spite of the editor's secret corrections.
 data Options is cli.Cli {}

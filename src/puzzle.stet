@@ -1,5 +1,6 @@
 // One level being played. This module knows nothing about the screen.
 import ./editor { Correction }
+import ./flashes { frame_time }
 import ./habits { Habit }
 import ./level { Level }
 import ./line { Key }
@@ -20,6 +21,8 @@ pub type Puzzle {
   pub readonly level: Level,
   pub readonly invitation: Pad = Pad {},
   pub readonly scratch: Pad = Pad {},
+  // The flashes on each line go by a clock of their own, which `tick` moves.
+  pub readonly clocks: [Duration; 2] = [0s, 0s],
   pub readonly focus: Place = :invitation,
   pub readonly notes: List<Note> = [],
   pub readonly shows_hint: Bool = false,
@@ -84,8 +87,20 @@ pub fn Puzzle.pad(self, place: Place) -> read Pad {
   if place is :scratch { @scratch } else { @invitation }
 }
 
+pub fn Puzzle.now(self, place: Place) -> Duration { @clocks[Int(place)] }
+
+// Moves one line's flashes on by a frame. It's the only way that time passes.
+pub fn Puzzle.tick(edit self, place: Place) {
+  claim @invitation == old @invitation and @scratch == old @scratch and @focus == old @focus
+  claim every other: Place {
+    @now(other) == (old self).now(other) + if other == place { frame_time } else { 0s }
+  }
+
+  @clocks[Int(place)] += frame_time
+}
+
 // A solved puzzle ignores keys, so that one key too many can't spoil it.
-pub fn Puzzle.press(edit self, key: Key, now: Duration) {
+pub fn Puzzle.press(edit self, key: Key) {
   // She always gets to type again. The two exceptions panic only for a position beyond 2^56.
   claim terminates
   claim never panics except [line.Splice.moved, line.Splice.new_end]
@@ -93,20 +108,22 @@ pub fn Puzzle.press(edit self, key: Key, now: Duration) {
 
   // On either line, a key is added to those that are played, unless it does nothing there.
   spec before = (old self).pad(old @focus)
-  claim @focus == old @focus
+  spec stroke = Keystroke { key, time: (old self).now(old @focus) }
+  claim @focus == old @focus and @clocks == old @clocks
   claim if (old self).is_solved() or before.line.after(key) == before.line {
     @pad(@focus) == before
   } else {
-    @pad(@focus).keys == before.keys + [Keystroke { key, time: now }]
+    @pad(@focus).keys == before.keys + [stroke]
   }
 
   // On either line, each correction gets its flash, and no earlier flash is dropped or left behind.
   claim if not (old self).is_solved()
       and editor.respond(@level.design.habits, before.line, key) is some(response) {
-    @pad(@focus).flashes_after(before, Keystroke { key, time: now }, response.corrections)
+    @pad(@focus).flashes_after(before, stroke, response.corrections)
   }
 
   if @is_solved() { return }
+  now = @now(@focus)
   edit pad = if @focus is :scratch { @scratch } else { @invitation }
   for correction in pad.press(@level.design.habits, key, now) {
     @notes.push(Note { key, correction })
@@ -127,7 +144,7 @@ pub fn Puzzle.undo(edit self) {
   claim terminates
   claim never panics except [line.Splice.moved, line.Splice.new_end]
   spec before = (old self).pad(old @focus)
-  claim @focus == old @focus
+  claim @focus == old @focus and @clocks == old @clocks
   claim if (old self).is_solved() or before.keys.is_empty() {
     @pad(@focus).keys == before.keys
   } else {
@@ -140,7 +157,7 @@ pub fn Puzzle.undo(edit self) {
 }
 
 pub fn Puzzle.switch_lines(edit self) {
-  claim @invitation == old @invitation and @scratch == old @scratch
+  claim @invitation == old @invitation and @scratch == old @scratch and @clocks == old @clocks
   claim (@focus == old @focus) == @is_solved()
 
   if not @is_solved() {
@@ -150,21 +167,23 @@ pub fn Puzzle.switch_lines(edit self) {
 
 pub fn Puzzle.toggle_hint(edit self) {
   claim @invitation == old @invitation and @scratch == old @scratch and @focus == old @focus
+  claim @clocks == old @clocks
 
   @shows_hint = not @shows_hint
 }
 
 // Empties the line that has the focus, without waking the gremlin.
 pub fn Puzzle.wipe(edit self) {
-  claim @focus == old @focus and @pad(@focus) == Pad {}
+  claim @focus == old @focus and @pad(@focus) == Pad {} and @clocks == old @clocks
 
   if @focus is :scratch { @scratch = Pad {} } else { @invitation = Pad {} }
 }
 
 // Nothing calls this. It proves that whatever she has done so far, and however fast she types, she
 // can wipe the invitation and solve it by pressing the keys of the level's solution.
-pub fn can_be_solved(take puzzle: Puzzle, times: [Duration]) -> Bool {
-  require times.size == puzzle.level.solution.size
+// `pauses` has the number of frames that she waits before each of them.
+pub fn can_be_solved(take puzzle: Puzzle, pauses: [Size]) -> Bool {
+  require pauses.size == puzzle.level.solution.size
   claim result
 
   level = copy puzzle.level
@@ -176,7 +195,11 @@ pub fn can_be_solved(take puzzle: Puzzle, times: [Duration]) -> Bool {
       or puzzle.invitation.line == editor.played(level.design.habits, level.solution[..at])
     invariant puzzle.invitation.keys.size <= at
 
-    puzzle.press(key, times[at])
+    for _ in 0..pauses[at] {
+      for place in Place.all { puzzle.tick(place) }
+    }
+
+    puzzle.press(key)
   }
 
   prove editor.played(level.design.habits, level.solution).text == level.design.invitation.bytes

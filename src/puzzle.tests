@@ -3,14 +3,14 @@ import ./levels
 import ./line { Line }
 
 fn Puzzle.type_keys(edit self, script: Str) {
-  for key in keys(script) { @press(key, 0s) }
+  for key in keys(script) { @press(key) }
 }
 
 test "each level's solution solves it, and later keys don't spoil that" {
   var puzzle = Puzzle.new(each(levels.all))
   for key in copy puzzle.level.solution {
     expect not puzzle.is_solved()
-    puzzle.press(key, 0s)
+    puzzle.press(key)
   }
 
   puzzle.type_keys("x⌫⌫")
@@ -37,7 +37,7 @@ test "the scratch line behaves like the invitation" (number: u8, presses: List<B
   var puzzle = Puzzle.new(levels.all[number % levels.all.size])
   for press in presses {
     for _ in Place.all {
-      puzzle.press(press.key(), 0s)
+      puzzle.press(press.key())
       puzzle.switch_lines()
     }
 
@@ -61,7 +61,7 @@ test "undo goes back through exactly the lines that she has seen" (
   var puzzle = Puzzle.new(levels.all[number % levels.all.size]), seen = List<Line>()
   for press in presses {
     before = copy puzzle.invitation
-    puzzle.press(press.key(), 0s)
+    puzzle.press(press.key())
     if puzzle.invitation.keys != before.keys { seen.push(before.line) }
   }
 

@@ -1,6 +1,7 @@
 // The screen for one puzzle, and what each key does there.
 import extra/term_ui as ui
 import extra/tui { Run, Style }
+import ./flashes { frame_time }
 import ./gremlin_view { Mood }
 import ./line { Key, Printable }
 import ./line_view
@@ -19,8 +20,8 @@ pub fn show(edit current: Puzzle, number: Int) {
   claim if (old current).best is not none { gremlin_view.rules called }
 
   header(current, number)
-  pad_panel(current, :invitation)
-  if not current.is_solved() { pad_panel(current, :scratch) }
+  pad_panel(edit current, :invitation)
+  if not current.is_solved() { pad_panel(edit current, :scratch) }
   if current.revealed_habits() is some(order) { gremlin_view.rules(order) }
   notebook_view.show(current.notes)
   typing_keys(edit current)
@@ -33,8 +34,9 @@ const boasts: List<Text> = [
   "You're welcome!",
 ]
 
-fn remark(current: Puzzle, now: Duration) -> (Mood, Text) {
+fn remark(current: Puzzle) -> (Mood, Text) {
   pad = current.pad(current.focus)
+  now = current.now(current.focus)
   if current.is_solved() {
     (used, par) = (pad.keys.size, current.level.par())
     verdict = if used < par {
@@ -55,7 +57,7 @@ fn remark(current: Puzzle, now: Duration) -> (Mood, Text) {
 }
 
 fn header(current: Puzzle, number: Int) {
-  (mood, speech) = remark(current, ui.elapsed())
+  (mood, speech) = remark(current)
   ui.row(() => {
     gremlin_view.face(mood)
     ui.column(width: :fill, () => {
@@ -68,7 +70,8 @@ fn header(current: Puzzle, number: Int) {
   })
 }
 
-fn pad_panel(current: Puzzle, place: Place) {
+fn pad_panel(edit current: Puzzle, place: Place) {
+  run_clock(edit current, place)
   has_focus = current.focus == place and not current.is_solved()
   border = if current.is_solved() {
     success
@@ -79,10 +82,7 @@ fn pad_panel(current: Puzzle, place: Place) {
   }
 
   pad = current.pad(place)
-  now = ui.elapsed()
-
-  // The timer's only job is to make the view run again.
-  if pad.flashes.any(flash => flash.phase(now) is not :over) { _ = ui.every("flash {place}", 50ms) }
+  now = current.now(place)
   title = match place {
     :invitation =>
       "{place.title} · {pad.keys.size.with_noun("key", "keys")} · par {current.level.par()}"
@@ -96,6 +96,13 @@ fn pad_panel(current: Puzzle, place: Place) {
       ui.canvas(height: :fixed(2), (edit frame) => line_view.draw(edit frame, pad, has_focus, now))
     })
   })
+}
+
+// Counts frames and not real time, so that a flash can't go by while nobody can see it.
+fn run_clock(edit current: Puzzle, place: Place) {
+  now = current.now(place)
+  is_flashing = current.pad(place).flashes.any(flash => flash.phase(now) is not :over)
+  if is_flashing and ui.every("flash {place}", frame_time) { current.tick(place) }
 }
 
 // The invitation to type, with the part that's already right in green.
@@ -132,7 +139,7 @@ fn editing_key(event: tui.Event) -> Key? {
 
 fn typing_keys(edit current: Puzzle) {
   ui.intercept_keys(event => {
-    current.press(editing_key(event) else return false, ui.elapsed())
+    current.press(editing_key(event) else return false)
     true
   })
 

@@ -73,8 +73,11 @@ type Player { state: Game, session: ui.Session }
 // Returns the screen after these keys, and a moment's thought.
 fn Player.send(edit self, keys: Str) -> tui.Frame {
   @session.send_keys(keys)
-  _ = @session.render((edit provider) => with ui.View = edit provider { show(edit @state) })
-  @session.advance(200ms)
+  for _ in 0..4 {
+    _ = @session.render((edit provider) => with ui.View = edit provider { show(edit @state) })
+    @session.advance(50ms)
+  }
+
   @session.render((edit provider) => with ui.View = edit provider { show(edit @state) })
 }
 
