@@ -16,6 +16,15 @@ pub fn Splice.moved(self, position: Size) -> Size {
   if position >= @to { position - @to + @new_end() } else { min(position, @new_end()) }
 }
 
+// Nothing calls this. A key press is allowed to panic in the two functions above, and this proves
+// that only a position beyond 2^56 makes them.
+pub fn moves_without_panic(splice: Splice, position: Size) {
+  require splice.from + splice.text.size + max(position - splice.to, 0) <= (1 << 56)
+  claim never panics
+
+  _ = (splice.new_end(), splice.moved(position))
+}
+
 pub data Line { text: List<u8> = [], caret: Size = 0 } where caret <= text.size
 
 pub fn Line.spliced(self, splice: Splice) -> Line {
