@@ -9,12 +9,22 @@ import ./puzzle_view
 // This runs again after every key or timer, so change the state only inside a handler, such as
 // `if ui.is_pressed(…)` or `if ui.every(…)`.
 pub fn show(edit state: Game) {
-  // No key, in a puzzle or in the menu, changes a level or takes away a score.
+  // No key, in a puzzle or in the menu, changes a level, or loses or worsens a score.
   claim state.puzzles.size == (old state).puzzles.size
   claim every at, was in (old state).puzzles {
     state.puzzles[at].level == was.level
-      and if was.best is not none { state.puzzles[at].best is not none }
+      and if was.best is some(best) { state.puzzles[at].best is some(kept) and kept <= best }
   }
+
+  // A puzzle that isn't being played stays as she left it, with its text and its waiting flashes.
+  claim every at, was in (old state).puzzles {
+    if not (old state).is_playing or at != state.selected { state.puzzles[at] == was }
+  }
+
+  // The one that is can't be swapped for a fresh one, and only its own keys can take text away.
+  claim never uses Puzzle.new
+  claim never uses Puzzle.wipe except [puzzle_view.typing_keys]
+  claim never uses Puzzle.undo except [puzzle_view.typing_keys]
 
   if state.is_playing { play(edit state) } else { menu(edit state) }
   ui.key_help()
