@@ -1,14 +1,11 @@
-// A Session runs the view with no terminal.
 import random
 import ./editor
 import ./flashes
-import ./game { Game }
 import ./habits
 import ./helpers { BusyKey, key_bytes, level_with }
 import ./ink { Ink, InkedLine }
-import ./level { Level }
 import ./levels
-import ./view
+import ./player { Player }
 
 const left = "\x1b[D"
 const home = "\x1b[H"
@@ -16,25 +13,6 @@ const delete = "\x1b[3~"
 const escape = "\x1b"
 const ctrl_u = "\x15"
 const ctrl_z = "\x1a"
-
-type Player { state: Game, session: ui.Session }
-
-fn Player.new(played: Level) -> Player {
-  Player {
-    state: Game { puzzles: [Puzzle.new(played)], is_playing: true },
-    session: ui.Session.new((80, 24)),
-  }
-}
-
-fn Player.on_level(number: Int) -> Player { Player.new(levels.all[number - 1]) }
-
-fn Player.current(self) -> read Puzzle { @state.puzzles[0] }
-
-// Returns the screen after these keys.
-fn Player.send(edit self, keys: Str) -> ignorable tui.Frame {
-  @session.send_keys(keys)
-  @session.render((edit provider) => with ui.View = edit provider { view.show(edit @state) })
-}
 
 test "the screen shows the invitation, and what the gremlin makes of it" {
   var player = Player.on_level(1)
@@ -67,18 +45,6 @@ test "a long line scrolls to keep the caret in sight" {
   expect at_end.text().contains("‹") and at_end.text().contains("abZ") and at_end.cursor is not none
   at_start = player.send(home).text()
   expect at_start.contains("›") and not at_start.contains("Z")
-}
-
-// The screen once this much more time has passed. As on a terminal, each timer draws a frame.
-fn Player.wait(edit self, time: Duration) -> ignorable tui.Frame {
-  var remaining = time
-  loop {
-    step = min(@session.next_timeout() else remaining, remaining)
-    @session.advance(step)
-    remaining -= step
-    frame = @send("")
-    if remaining == 0s { return frame }
-  }
 }
 
 // The column, the text and the color of each run that's flashing brightly, on the invitation's line

@@ -5,6 +5,7 @@ import ./level { Level }
 import ./levels
 import ./line { Key, Line }
 import ./model
+import ./player { Player }
 
 const down = "\x1b[B"
 const escape = "\x1b"
@@ -68,46 +69,32 @@ test "no keys and no size of screen break the game" (choices: List<u8>, columns:
   expect state.puzzles.map(played => played.level) == Game.new().puzzles.map(fresh => fresh.level)
 }
 
-type Player { state: Game, session: ui.Session }
-
 // Returns the screen after these keys, and a moment's thought.
-fn Player.send(edit self, keys: Str) -> tui.Frame {
-  @session.send_keys(keys)
-  for _ in 0..4 {
-    _ = @session.render((edit provider) => with ui.View = edit provider { show(edit @state) })
-    @session.advance(50ms)
-  }
-
-  @session.render((edit provider) => with ui.View = edit provider { show(edit @state) })
+fn ponder(edit player: Player, keys: Str) -> tui.Frame {
+  player.send(keys)
+  player.wait(200ms)
 }
 
 // Stays on one screen for two seconds, and says whether this text flashed brightly there.
-fn Player.sees_flash(edit self, keys: Str, text: Str) -> Bool {
-  var frames = [@send(keys)] + List.filled_by(9, _ => @send(""))
+fn sees_flash(edit player: Player, keys: Str, text: Str) -> Bool {
+  frames = [player.send(keys)] + List.filled_by(10, _ => player.wait(200ms))
   frames.any(
     frame => frame.runs().any(row => row.any(run => run.style.reverse and run.text == text))
   )
 }
 
-fn Player.on_level(number: Int) -> Player {
-  Player {
-    state: Game { ..Game.new(), selected: number - 1, is_playing: true },
-    session: ui.Session.new((80, 24)),
-  }
-}
-
 // In the next two tests, rri becomes rn and then m, and the second flash shows the rn.
 test "a flash that's waiting for its turn is shown after a visit to the menu" {
   var player = Player.on_level(7)
-  expect not player.sees_flash("rri{escape}", "rn")
-  expect player.sees_flash("\r", "rn")
+  expect not sees_flash(edit player, "rri{escape}", "rn")
+  expect sees_flash(edit player, "\r", "rn")
 }
 
 test "a flash on the scratch line is shown when a solved level is started again" {
   var player = Player.on_level(7)
-  expect player.sees_flash("Housevvarrriirig", "rn")
-  expect not player.sees_flash("\trri\t!", "rn")
-  expect player.sees_flash("\x15", "rn")
+  expect sees_flash(edit player, "Housevvarrriirig", "rn")
+  expect not sees_flash(edit player, "\trri\t!", "rn")
+  expect sees_flash(edit player, "\x15", "rn")
 }
 
 table Command  | bytes: Str {
@@ -167,7 +154,7 @@ fn expect_rules(frame: tui.Frame, order: [Habit]) {
 fn expect_rules_only_when_solved(first: Size, moves: [Move]) -> ignorable Size {
   var player = Player.on_level(first + 1)
   var progress = List.filled(levels.all.size, Progress {}), at = first, is_playing = true
-  expect_rules(player.send(""), [])
+  expect_rules(ponder(edit player, ""), [])
   for move in moves {
     played = levels.all[at]
     keys: List<Key> = match move {
@@ -196,7 +183,10 @@ fn expect_rules_only_when_solved(first: Size, moves: [Move]) -> ignorable Size {
     }
 
     is_revealed = is_playing and progress[at].was_solved
-    expect_rules(player.send(bytes), if is_revealed { levels.all[at].design.habits } else { [] })
+    expect_rules(
+      ponder(edit player, bytes),
+      if is_revealed { levels.all[at].design.habits } else { [] },
+    )
   }
 
   progress.count(known => known.was_solved)
@@ -248,10 +238,8 @@ test "until a habit acts, nothing on the screen says which one it is" (
   moves: List<Move>,
 ) {
   orders = Habit.all.map(habit => copy others.first_items(3) + [habit])
-  var players = orders.map(order => Player {
-    state: Game { puzzles: [Puzzle.new(level_with(order))] },
-    session: ui.Session.new((80, 24)),
-  })
+  var players =
+    orders.map(order => Player { state: Game { puzzles: [Puzzle.new(level_with(order))] } })
 
   opening: List<Move> = [:command(:leave), :command(:enter), :command(:hint)]
   for move in opening + moves.first_items(20) {
@@ -264,7 +252,7 @@ test "until a habit acts, nothing on the screen says which one it is" (
     }
 
     var frames = List<tui.Frame>()
-    for edit player in players { frames.push(player.send(bytes)) }
+    for edit player in players { frames.push(ponder(edit player, bytes)) }
 
     // Players who have seen the same corrections have to be looking at the same screen.
     for at, player in players {

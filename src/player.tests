@@ -1,0 +1,38 @@
+// Plays the whole game at 80 by 24. A Session runs the view with no terminal.
+import extra/term_ui as ui
+import extra/tui
+import ./game { Game }
+import ./level { Level }
+import ./puzzle { Puzzle }
+import ./view
+
+pub data Player { state: Game, session: ui.Session = ui.Session.new((80, 24)) }
+
+// She's playing a game that has only this level.
+pub fn Player.new(played: Level) -> Player {
+  Player { state: Game { puzzles: [Puzzle.new(played)], is_playing: true } }
+}
+
+pub fn Player.on_level(number: Int) -> Player {
+  Player { state: Game { ..Game.new(), selected: number - 1, is_playing: true } }
+}
+
+pub fn Player.current(self) -> read Puzzle { @state.puzzles[@state.selected] }
+
+// Returns the screen after these keys.
+pub fn Player.send(edit self, keys: Str) -> ignorable tui.Frame {
+  @session.send_keys(keys)
+  @session.render((edit provider) => with ui.View = edit provider { view.show(edit @state) })
+}
+
+// The screen once this much more time has passed. As on a terminal, each timer draws a frame.
+pub fn Player.wait(edit self, time: Duration) -> ignorable tui.Frame {
+  var remaining = time
+  loop {
+    step = min(@session.next_timeout() else remaining, remaining)
+    @session.advance(step)
+    remaining -= step
+    frame = @send("")
+    if remaining == 0s { return frame }
+  }
+}
