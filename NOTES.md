@@ -3,6 +3,8 @@
 ## Open questions
 - Should progress be saved? SPEC.md doesn't ask for it, so the game touches no file. Solved levels
   are forgotten at quitting, and every level is open from the start so that nobody has to repeat one.
+- Should a terminal smaller than 80 by 24 stop the game? Today it plays on with whatever fits, so a
+  revealed rule or the row under a line can be cut off. It could ask for a larger window instead.
 
 ## Rules that must always hold
 1. A level's habits never change while I play it, and they always take their turns in one order.
@@ -18,6 +20,8 @@
 - Once a habit has taken or changed a typed character, later ones don't see it typed: a stolen space
   ends no word. The Snipper still wakes, but only for the word that the key was typed in or just after.
 - A word is a run of letters. Typing anything else after one ends it, even in the middle of a word.
+- A repeat is two equal letters side by side. Case matters to the Snipper, the Muncher and the
+  Smudger, but not to the Texter.
 - Left and Home move the caret back. Backspace counts as deleting, and not as moving back.
 - A key that does nothing, such as Left at the start of the line, wakes no habit and isn't counted.
 - Only printable ASCII can be typed. Other characters and pasted text are ignored.
@@ -30,5 +34,6 @@
   pressed.
 - The corrections in a chain flash one after another. Flashes wait while their line is off the screen,
   as after Esc, or as the scratch line is once the level is solved, and go on when it's back.
+- Where flashes overlap, the newest is on top. The notebook lists corrections even once they're undone.
 - A habit's number and color give its place in the order, even while its rule is hidden.
 - A line can be of any length, and scrolls. A change that's out of sight flashes the arrow on its side.
