@@ -46,3 +46,10 @@ pub table key_bytes(key: Key) -> Text {
   :backspace  => "\x7f"
   :delete     => "\x1b[3~"
 }
+
+// What a terminal sends for a script. Any other character, such as a Tab, is sent as it is.
+pub fn typed(script: Str) -> Text {
+  script.char_list()
+    .map(char => if parse_keys("{char}") is some([key]) { key_bytes(key) } else { "{char}" })
+    .join("")
+}

@@ -1,4 +1,4 @@
-// Plays the whole game at 80 by 24. A Session runs the view with no terminal.
+// Plays the whole game, at 80 by 24 until it's resized. A Session runs the view with no terminal.
 import extra/term_ui as ui
 import extra/tui
 import ./game { Game }
@@ -23,6 +23,11 @@ pub fn Player.current(self) -> read Puzzle { @state.puzzles[@state.selected] }
 pub fn Player.send(edit self, keys: Str) -> ignorable tui.Frame {
   @session.send_keys(keys)
   @session.render((edit provider) => with ui.View = edit provider { view.show(edit @state) })
+}
+
+pub fn Player.resize(edit self, columns: Int, rows: Int) -> ignorable tui.Frame {
+  @session.resize((columns, rows))
+  @send("")
 }
 
 // The screen once this much more time has passed. As on a terminal, each timer draws a frame.

@@ -1,6 +1,6 @@
 import extra/tui
 import ./habits { Habit }
-import ./helpers { BusyKey, key_bytes, level_with }
+import ./helpers { BusyKey, key_bytes, level_with, typed }
 import ./level { Level }
 import ./levels
 import ./line { Key, Line }
@@ -53,14 +53,14 @@ test "a level is as it was left after a visit to the menu" {
 
 test "no keys and no size of screen break the game" (choices: List<u8>, columns: u8, rows: u8) {
   var state = Game.new(), session = ui.Session.new((Int(columns % 100), Int(rows % 30)))
-  typed = ["Coem ot ym paryt!", "ab ", "rri", "\x1b[D", "\x1b[H", "\x7f", down]
+  phrases = ["Coem ot ym paryt!", "ab ", "rri", "\x1b[D", "\x1b[H", "\x7f", down]
   for choice in choices.first_items(40) {
     _ = session.render((edit provider) => with ui.View = edit provider { show(edit state) })
     events = session.active_events()
     if choice % 2 == 0 and not events.is_empty() {
       session.send_event(events[choice / 2 % events.size])
     } else {
-      session.send_keys(typed[choice / 2 % typed.size])
+      session.send_keys(phrases[choice / 2 % phrases.size])
     }
 
     session.advance(200ms)
@@ -262,4 +262,46 @@ test "until a habit acts, nothing on the screen says which one it is" (
       expect frames[at].runs() == frames[twin].runs()
     }
   }
+}
+
+fn notice(columns: Int, rows: Int) -> Text {
+  "Please make the window at least 80 by 23. It is {columns} by {rows}."
+}
+
+test "a window that would hide the rules, the hint or a flash says that it's too small" {
+  (columns, rows, number, script) =
+    each((120, 15, 12, "eriot!⇤Gr→rlirisG⌫o→ "), (120, 12, 12, "\x07"), (80, 7, 1, "\tab "))
+  var player = Player.on_level(number)
+  player.resize(columns, rows)
+  expect player.send(typed(script)).text().trim() == notice(columns, rows)
+}
+
+test "the menu waits for a window of 80 by 23" {
+  var player = Player { state: Game.new() }
+  expect player.resize(120, 15).text().trim() == notice(120, 15)
+  expect player.send("\rq{down}").text().trim() == notice(120, 15)
+  expect player.resize(79, 40).text().trim() == notice(79, 40)
+  expect player.resize(80, 22).text().trim() == notice(80, 22)
+  frame = player.resize(80, 23)
+  expect frame.text().contains("0 of 12 solved") and not player.session.has_quit()
+  expect ui.highlighted_text(frame).contains("1  A finishing touch")
+}
+
+test "a line and its flash wait while the window is too small" {
+  var player = Player.on_level(1)
+  player.send("Come ")
+  player.resize(80, 7)
+  player.send("xyz")
+  player.wait(5s)
+  frame = player.resize(80, 24)
+  expect frame.text().contains("> Coem· ") and frame.text().contains("5 keys")
+  expect ui.highlighted_text(frame).lines()[0] == "em"
+}
+
+test "the fullest screen fits in 80 by 23" {
+  var player = Player.on_level(12)
+  player.resize(80, 23)
+  frame = player.send(typed("eriot!⇤Gr→rlirisG⌫o→ \x15"))
+  expect frame.text().contains("Type: Gremlins too!") and frame.text().contains("Scratch line")
+  expect_rules(frame, levels.all[11].design.habits)
 }
