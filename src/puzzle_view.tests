@@ -160,6 +160,7 @@ type Step =
   | wipe
   | pause(Duration)
   | visit_menu
+  | shrink           // She types on while the window is too small.
   | solve_and_retry  // The scratch line is hidden in between.
   | freeze           // No frame is drawn for a while, as when the program is stopped.
 
@@ -197,6 +198,12 @@ fn expect_flashes_as_model(order: [habits.Habit], steps: [Step]) {
         player.wait(1s)
         player.send("\r")
       }
+      :shrink => {
+        player.resize(80, 7)
+        player.send("ab \t{ctrl_z}{ctrl_u}")
+        player.wait(1s)
+        player.resize(80, 24)
+      }
       :solve_and_retry => {
         if focus == 1 { player.send("\t") }
         expect not player.send("{ctrl_u}123").text().contains("Scratch line")
@@ -225,7 +232,7 @@ fn busy_steps(seed: u64) -> List<Step> {
   phrases = "rri,vv,aba ,to ,T,m, ,aa,r i←←,←,←←,→,⇤,⇥,⌫,⌦".split(',').list()
   var rng = random.new(seed), steps = List<Step>()
   while steps.count(step => step is :press(_)) < 45 {
-    match rng.below(37) {
+    match rng.below(38) {
       0 => steps.push(:wipe)
       1..=3 => steps.push(:switch_lines)
       4..=12 => steps.push(:pause(50ms * rng.below(9)))
@@ -233,6 +240,7 @@ fn busy_steps(seed: u64) -> List<Step> {
       17 => steps.push(:visit_menu)
       18 => steps.push(:solve_and_retry)
       19 => steps.push(:freeze)
+      20 => steps.push(:shrink)
       else => steps.extend(presses_of(phrases[rng.below(phrases.size)]))
     }
   }

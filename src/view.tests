@@ -305,3 +305,63 @@ test "the fullest screen fits in 80 by 23" {
   expect frame.text().contains("Type: Gremlins too!") and frame.text().contains("Scratch line")
   expect_rules(frame, levels.all[11].design.habits)
 }
+
+// Near the limit, far below it or far above it.
+data Window { columns: u8, rows: u8 }
+
+fn Window.size(self) -> (Int, Int) {
+  ([80, 80, 81, 200, 120, 79, 20, 1][@columns % 8], [23, 23, 24, 60, 30, 22, 7, 1][@rows % 8])
+}
+
+fn Move.bytes(self, played: Level) -> Text {
+  match self {
+    :press(busy) => key_bytes(busy.key())
+    :command(command) => "{command.bytes}"
+    :answer => played.solution[..played.par() - 1].map(key => key_bytes(key)).join("")
+    :finish => key_bytes(played.solution[played.par() - 1])
+  }
+}
+
+// The rows above the notebook, which may give way. A window's height mustn't change them.
+fn rows_above_notebook(frame: tui.Frame) -> List<List<tui.Run>> {
+  end = frame.text().lines().find_where(row => row.contains("What happened")) else frame.rows
+  copy frame.runs()[..end]
+}
+
+// Her twin has a window with rows to spare, and sits still whenever hers is too small.
+test "in any window, she sees all that she needs, or else the game waits and says why" (
+  number: u8,
+  is_solved_first: Bool,
+  turns: List<(Window, Move)>,
+) {
+  var player = Player.on_level(number % 12 + 1), twin = Player.on_level(number % 12 + 1)
+  opening: List<Move> = if is_solved_first { [:answer, :finish] } else { [] }
+  usual = Window { columns: 0, rows: 0 }
+  for (window, move) in opening.map(move => (usual, move)) + turns.first_items(20) {
+    (columns, rows) = window.size()
+    bytes = move.bytes(twin.current().level)
+    is_too_small = columns < 80 or rows < 23
+
+    // Ctrl-Z would suspend the game in the menu.
+    if move is :command(:undo) and not twin.state.is_playing and not is_too_small { continue }
+
+    // The keys arrive along with the new size, before a frame has been drawn in it.
+    player.session.resize((columns, rows))
+    frame = ponder(edit player, bytes)
+    if is_too_small {
+      (shown, whole) = (frame.text().words().list(), notice(columns, rows))
+      if columns >= 20 and rows >= 7 { expect shown.join(" ") == whole }
+      expect whole.replace(" ", "").starts_with(shown.join("").trim_suffix("…"))
+    } else {
+      twin.resize(columns, 100)
+      roomy = ponder(edit twin, bytes)
+      if twin.state.is_playing {
+        expect rows_above_notebook(frame) == rows_above_notebook(roomy)
+      }
+
+      expect not frame.text().contains("Please make the window")
+    }
+
+    expect player.state == twin.state and not player.session.has_quit()
+  }
+}
