@@ -3,8 +3,6 @@
 ## Open questions
 - Should progress be saved? SPEC.md doesn't ask for it, so the game touches no file. Solved levels
   are forgotten at quitting, and every level is open from the start so that nobody has to repeat one.
-- Should a terminal smaller than 80 by 24 stop the game? Today it plays on with whatever fits, so a
-  revealed rule or the row under a line can be cut off. It could ask for a larger window instead.
 
 ## Rules that must always hold
 1. A level's habits never change while I play it, and they always take their turns in one order.
@@ -13,6 +11,7 @@
 4. Every level that I'm offered can be solved.
 5. A level's rules are hidden until I've solved it, and shown once I have.
 6. The scratch line behaves just like the invitation, and nothing I do there touches the invitation.
+7. The gremlin never changes my text while the window is too small for me to see it.
 
 ## Other rules that a player would notice
 - After a key, each habit has one turn, in order, and sees what the earlier ones did. Only the Smudger
@@ -37,3 +36,6 @@
 - Where flashes overlap, the newest is on top. The notebook lists corrections even once they're undone.
 - A habit's number and color give its place in the order, even while its rule is hidden.
 - A line can be of any length, and scrolls. A change that's out of sight flashes the arrow on its side.
+- In a window that's too small, even Ctrl-Z and the mouse do nothing, and flashes wait.
+- At 80 by 23 or more, the invitation, both lines, the hint and the revealed rules are never cut off.
+  The notebook gives way first.

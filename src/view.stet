@@ -5,27 +5,48 @@ import ./game { Game }
 import ./gremlin_view
 import ./puzzle { Puzzle }
 import ./puzzle_view
+import ./window
+
+// No key, in a puzzle or in the menu, changes a level, or loses or worsens a score.
+spec fn keeps_levels_and_scores(before: Game, after: Game) -> Bool {
+  after.puzzles.size == before.puzzles.size and every at, was in before.puzzles {
+    after.puzzles[at].level == was.level
+      and if was.best is some(best) { after.puzzles[at].best is some(kept) and kept <= best }
+  }
+}
+
+// A puzzle that isn't being played stays as she left it, with its text and its waiting flashes.
+spec fn keeps_idle_puzzles(before: Game, after: Game) -> Bool {
+  every at, was in before.puzzles {
+    if not before.is_playing or at != after.selected { after.puzzles.get(at) == was }
+  }
+}
 
 // This runs again after every key or timer, so change the state only inside a handler, such as
 // `if ui.is_pressed(…)` or `if ui.every(…)`.
 pub fn show(edit state: Game) {
-  // No key, in a puzzle or in the menu, changes a level, or loses or worsens a score.
-  claim state.puzzles.size == (old state).puzzles.size
-  claim every at, was in (old state).puzzles {
-    state.puzzles[at].level == was.level
-      and if was.best is some(best) { state.puzzles[at].best is some(kept) and kept <= best }
-  }
+  claim keeps_levels_and_scores(old state, state) and keeps_idle_puzzles(old state, state)
 
-  // A puzzle that isn't being played stays as she left it, with its text and its waiting flashes.
-  claim every at, was in (old state).puzzles {
-    if not (old state).is_playing or at != state.selected { state.puzzles[at] == was }
-  }
-
-  // The one that is can't be swapped for a fresh one, and only its own keys can take text away.
+  // The puzzle in play can't be swapped for a fresh one, and only its own keys can take text away.
   claim never uses Puzzle.new
   claim never uses Puzzle.wipe except [puzzle_view.typing_keys]
   claim never uses Puzzle.undo except [puzzle_view.typing_keys]
 
+  // Nothing gets round the check on the window's size.
+  claim never uses Puzzle.press except [show_at]
+  claim never uses puzzle_view.show except [show_at]
+
+  ui.with_size((columns, rows) => show_at(edit state, columns, rows))
+}
+
+fn show_at(edit state: Game, columns: Size, rows: Size) {
+  claim keeps_levels_and_scores(old state, state) and keeps_idle_puzzles(old state, state)
+
+  // In a window that's too small, no text changes, no flash moves on, and she's told why.
+  claim if columns < 80 or rows < 23 { state == old state and window.ask_for_room called }
+  claim if columns >= 80 and rows >= 23 { window.ask_for_room never called }
+
+  if not window.is_large_enough(columns, rows) { return window.ask_for_room(columns, rows) }
   if state.is_playing { play(edit state) } else { menu(edit state) }
   ui.key_help()
 }

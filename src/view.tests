@@ -52,7 +52,10 @@ test "a level is as it was left after a visit to the menu" {
 }
 
 test "no keys and no size of screen break the game" (choices: List<u8>, columns: u8, rows: u8) {
-  var state = Game.new(), session = ui.Session.new((Int(columns % 100), Int(rows % 30)))
+  // Most of the smaller sizes show only the notice, so each is also tried above the limit.
+  (least_columns, least_rows) = each((0, 0), (80, 23))
+  size = (least_columns + columns % 100, least_rows + rows % 30)
+  var state = Game.new(), session = ui.Session.new(size)
   phrases = ["Coem ot ym paryt!", "ab ", "rri", "\x1b[D", "\x1b[H", "\x7f", down]
   for choice in choices.first_items(40) {
     _ = session.render((edit provider) => with ui.View = edit provider { show(edit state) })
@@ -285,6 +288,13 @@ test "the menu waits for a window of 80 by 23" {
   frame = player.resize(80, 23)
   expect frame.text().contains("0 of 12 solved") and not player.session.has_quit()
   expect ui.highlighted_text(frame).contains("1  A finishing touch")
+}
+
+test "the notice wraps in a narrow window, and Ctrl-C still quits" {
+  var player = Player.on_level(1)
+  expect player.resize(20, 7).text().words().list().join(" ") == notice(20, 7)
+  player.send("\x03")
+  expect player.session.has_quit()
 }
 
 test "a line and its flash wait while the window is too small" {
