@@ -1,17 +1,19 @@
 # Notes
 
 ## Open questions
-- Should progress be saved? SPEC.md doesn't ask for it, so the game touches no file. Solved levels
-  are forgotten at quitting, and every level is open from the start so that nobody has to repeat one.
+None.
 
 ## Rules that must always hold
 1. A level's habits never change while I play it, and they always take their turns in one order.
 2. The gremlin never changes my text without a flash at the place where it did so.
 3. However one correction sets off another, they stop, and I get to type again.
 4. Every level that I'm offered can be solved.
-5. A level's rules are hidden until I've solved it, and shown once I have.
+5. A level's rules are hidden until I've solved it, in this run or an earlier one, and shown once
+   I have.
 6. The scratch line behaves just like the invitation, and nothing I do there touches the invitation.
 7. The gremlin never changes my text while the window is too small for me to see it.
+8. A score that has been saved is never lost or made worse, however the game ends and however many
+   are open.
 
 ## Other rules that a player would notice
 - After a key, each habit has one turn, in order, and sees what the earlier ones did. Only the Smudger
@@ -37,5 +39,19 @@
 - A habit's number and color give its place in the order, even while its rule is hidden.
 - A line can be of any length, and scrolls. A change that's out of sight flashes the arrow on its side.
 - In a window that's too small, even Ctrl-Z and the mouse do nothing, and flashes wait.
-- At 80 by 23 or more, the invitation, both lines, the hint and the revealed rules are never cut off.
-  The notebook gives way first.
+- At 80 by 23 or more, the invitation, both lines, the hint, the revealed rules and any warning are
+  never cut off. The notebook gives way first, and the list of levels scrolls.
+- A best score is saved before the screen says "Solved". Only scores are kept, so a solved level opens
+  with empty lines and its rules shown.
+- A score belongs to a level's invitation and its habits in their order. A saved score that matches
+  no level is kept, but not shown or counted.
+- With two games open, each level keeps the best score from either. A game shows the other's scores
+  only from its next start.
+- If the file is damaged or can't be read, the game starts with nothing solved, and the menu says so
+  and names it. Nothing is saved over it. A score that was edited by hand counts as damage.
+- While a score is unsaved, the solved screen and the menu say "Progress isn't being saved". Each
+  solve tries again, even one that betters nothing. If that works, every warning goes.
+- An ordinary file where the folder should be counts as nothing saved, and not as damage. So does
+  having neither XDG_STATE_HOME nor HOME. Either way, the warning comes with the first solve.
+- If the folder is deleted during a game, only the scores that are saved after that come back.
+- A save waits up to two seconds for another game's, and then counts as one that failed.
