@@ -1,12 +1,30 @@
 // The whole game: a puzzle for each level, which is kept as the player left it.
 import ./levels
 import ./puzzle { Puzzle }
+import ./scores { Score }
 
 // `selected` is the puzzle that's being played, or else the one that the menu points at.
-pub data Game { puzzles: List<Puzzle>, selected: Size = 0, is_playing: Bool = false }
-  where selected < puzzles.size
+pub data Game {
+  puzzles: List<Puzzle>,
+  selected: Size = 0,
+  is_playing: Bool = false,
+  // The name of the file of scores, if it was damaged or couldn't be read at the start.
+  unreadable_file: Text? = none,
+} where selected < puzzles.size
 
-pub fn Game.new() -> Game { Game { puzzles: levels.all.map(level => Puzzle.new(level)) } }
+pub fn Game.new(saved: [Score] = []) -> Game {
+  // A level starts with a score, and so with its rules shown, just when one was saved for it.
+  claim result.puzzles.size == levels.all.size and every at, level in levels.all {
+    result.puzzles[at].level == level
+      and result.puzzles[at].best == scores.best_for(saved, scores.id_of(level))
+  }
+
+  Game {
+    puzzles: levels.all.map(
+      level => Puzzle.new(level, scores.best_for(saved, scores.id_of(level)))
+    ),
+  }
+}
 
 pub fn Game.solved_count(self) -> Size {
   @puzzles.count(each_puzzle => each_puzzle.best is not none)

@@ -8,8 +8,10 @@ import terminal
 import extra/term_ui as ui
 import ./game { Game }
 import ./gremlin_view
+import ./progress
 import ./puzzle
 import ./puzzle_view
+import ./score_file { ScoreFile }
 import ./view
 
 // The panel of rules is drawn only where it's proved to wait for a score.
@@ -39,7 +41,8 @@ fn run_on_screen(edit app: Game) -> ui.Ending {
 
 fn main() -> u8 {
   _ = cli.read<Options>("gremlin") catch e { return cli.report(e) }
-  var app = Game.new()
+  file = ScoreFile.locate()
+  var app = progress.resume(file)
   ending = run_on_screen(edit app) catch e {
     return io.report(1, "gremlin: can't use the terminal: {e}")
   }

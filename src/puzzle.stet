@@ -66,10 +66,12 @@ pub type Puzzle {
     if old @best is some(was) { @best is some(now) and now <= was }
   }
 
-pub fn Puzzle.new(take level: Level) -> Puzzle {
-  claim result.level == level and result.best is none
+// `best` is her score from an earlier run, if she has one.
+pub fn Puzzle.new(take level: Level, best: Size? = none) -> Puzzle {
+  claim result.level == level and result.best == best
+  claim result.invitation == Pad {} and result.scratch == Pad {}
 
-  Puzzle { level }
+  Puzzle { level, best }
 }
 
 pub fn Puzzle.is_solved(self) -> Bool {

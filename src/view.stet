@@ -47,7 +47,7 @@ fn show_at(edit state: Game, columns: Size, rows: Size) {
   claim if columns >= 80 and rows >= 23 { window.ask_for_room never called }
 
   if not window.is_large_enough(columns, rows) { return window.ask_for_room(columns, rows) }
-  if state.is_playing { play(edit state) } else { menu(edit state) }
+  if state.is_playing { play(edit state) } else { menu(edit state, columns) }
   ui.key_help()
 }
 
@@ -62,7 +62,7 @@ fn play(edit state: Game) {
 
 const instructions = "Type each invitation exactly. The editor has secret habits, so experiment on the scratch line and watch what flashes. Then move the caret, delete and split words to slip past the habits, or put them to work."
 
-fn menu(edit state: Game) {
+fn menu(edit state: Game, columns: Size) {
   is_finished = state.solved_count() == state.puzzles.size
   ui.row(() => {
     gremlin_view.face(if is_finished { :proud } else { :watchful })
@@ -79,6 +79,7 @@ fn menu(edit state: Game) {
   })
 
   ui.column(padding: (2, 1), () => ui.text(instructions))
+  if state.unreadable_file is some(name) { unreadable_warning(name, columns) }
   ui.panel(
     "Levels · {state.solved_count()} of {state.puzzles.size} solved",
     padding: (1, 0),
@@ -94,6 +95,23 @@ fn menu(edit state: Game) {
 
   if ui.is_pressed(:enter, help: "play") { state.is_playing = true }
   if ui.is_pressed(:char('q'), help: "quit") { ui.quit() }
+}
+
+const warning = Style { color: :yellow, bold: true }
+
+// At 80 by 23, a longer name would leave no room for the list of levels.
+const longest_name = 640
+
+fn unreadable_warning(name: Str, columns: Size) {
+  ui.label("You started with nothing solved, as this file is damaged or can't be read:", warning)
+
+  // This fills each row, where wrapping between words could leave half of it empty.
+  var rest = if name.size > longest_name { "…{name.last_bytes(longest_name)}" } else { "{name}" }
+  while not rest.is_empty() {
+    row = copy rest.first_bytes(columns)
+    ui.label(row, warning)
+    rest = copy rest[row.size..]
+  }
 }
 
 fn level_row(shown: Puzzle, number: Int) {

@@ -6,6 +6,7 @@ import ./levels
 import ./line { Key, Line }
 import ./model
 import ./player { Player }
+import ./scores { LevelId, Score }
 
 const down = "\x1b[B"
 const escape = "\x1b"
@@ -374,4 +375,49 @@ test "in any window, she sees all that she needs, or else the game waits and say
 
     expect player.state == twin.state and not player.session.has_quit()
   }
+}
+
+test "a saved score shows in the menu, and its level opens empty with its rules" {
+  at = each(0..levels.all.size)
+  solved = levels.all[at]
+  var player = Player {
+    state: Game.new([Score { level: scores.id_of(solved), keys: solved.par() }]),
+  }
+
+  screen = player.send(down.repeat(at)).text()
+  expect screen.contains("1 of 12 solved")
+  expect screen.lines().any(row => row.contains(solved.design.title) and row.contains("★ solved"))
+  frame = player.send("\r")
+  expect frame.text().contains("· 0 keys ·") and frame.text().contains(solved.design.greeting)
+  expect_rules(frame, solved.design.habits)
+}
+
+test "a score from another version's level gives nothing away" {
+  level = each(
+    LevelId { invitation: "Tea with Ada", habits: ["shouter", "husher"] },
+    LevelId { invitation: "Tea with Ada", habits: ["husher"] },
+    LevelId { invitation: "Tea with Ada", habits: ["husher", "shouter", "juggler"] },
+    LevelId { invitation: "Tea with Ada!", habits: ["husher", "shouter"] },
+  )
+  expect Game.new([Score { level, keys: 14 }]) == Game.new()
+}
+
+test "the menu names an unreadable file in full, and still offers every level" {
+  name = "{each("/é", "/a b", "/{"x".repeat(39)}").repeat(each(1, 15))}/gremlin/scores.json"
+  var player = Player { state: Game { ..Game.new(), unreadable_file: name } }
+  player.resize(each(80, 200), 23)
+  for number in 1..=12 {
+    screen = player.send(if number > 1 { down } else { "" }).text()
+    expect screen.contains("nothing solved, as this file is damaged or can't be read:")
+    expect screen.words().list().join("").contains(name.replace(" ", ""))
+    expect screen.contains(levels.all[number - 1].design.title) and screen.contains("q quit")
+  }
+}
+
+test "a name that no screen could hold is shown by its end" {
+  name = "{"/folder".repeat(580)}/gremlin/scores.json"
+  var player = Player { state: Game { ..Game.new(), unreadable_file: name } }
+  screen = player.resize(80, 23).text()
+  expect screen.replace("\n", "").contains("/folder/gremlin/scores.json")
+  expect screen.contains("A finishing touch") and screen.contains("q quit")
 }
