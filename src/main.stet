@@ -20,6 +20,10 @@ claim never uses gremlin_view.rules except [puzzle_view.show]
 // Only a line's own panel runs its clock, so its flashes wait while it's off the screen.
 claim never uses puzzle.Puzzle.tick except [puzzle_view.pad_panel]
 
+// Whatever is written goes through the one function that's proved to keep the saved scores.
+claim never uses files except [ScoreFile.load, ScoreFile.save]
+claim never uses ScoreFile.save except [progress.save_if_due]
+
 // Type a party invitation, in spite of the editor's secret corrections.
 data Options is cli.Cli {}
 
@@ -27,10 +31,13 @@ data Options is cli.Cli {}
 const time_to_stop = 5s
 
 // Takes over the terminal, runs the view until it ends, and then puts the terminal back.
-fn run_on_screen(edit app: Game) -> ui.Ending {
+fn run_on_screen(edit app: Game, file: ScoreFile?) -> ui.Ending {
   (ending, received) = terminal.full_screen(time_to_stop, screen => with ScreenIo = screen.io() {
-    ui.run(edit app, (edit draft, edit provider) => with ui.View = edit provider {
-      view.show(edit draft)
+    ui.run(edit app, (edit draft, edit provider) => {
+      with ui.View = edit provider { view.show(edit draft) }
+
+      // The view runs again before it's painted, so the screen says "Solved" only after this.
+      progress.save_if_due(edit draft, file)
     })
   })
 
@@ -43,7 +50,7 @@ fn main() -> u8 {
   _ = cli.read<Options>("gremlin") catch e { return cli.report(e) }
   file = ScoreFile.locate()
   var app = progress.resume(file)
-  ending = run_on_screen(edit app) catch e {
+  ending = run_on_screen(edit app, file) catch e {
     return io.report(1, "gremlin: can't use the terminal: {e}")
   }
 

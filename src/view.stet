@@ -56,7 +56,14 @@ fn play(edit state: Game) {
     state.advance()
   }
 
-  puzzle_view.show(edit state.puzzles[state.selected], state.selected + 1)
+  edit current = state.puzzles[state.selected]
+  (was_solved, earlier_best) = (current.is_solved(), current.best)
+  puzzle_view.show(edit current, state.selected + 1)
+  if current.is_solved() {
+    if not was_solved { state.note_solve(earlier_best) }
+    unsaved_warning(state)
+  }
+
   if ui.is_pressed(:escape, help: "levels") { state.is_playing = false }
 }
 
@@ -80,6 +87,7 @@ fn menu(edit state: Game, columns: Size) {
 
   ui.column(padding: (2, 1), () => ui.text(instructions))
   if state.unreadable_file is some(name) { unreadable_warning(name, columns) }
+  unsaved_warning(state)
   ui.panel(
     "Levels · {state.solved_count()} of {state.puzzles.size} solved",
     padding: (1, 0),
@@ -98,6 +106,10 @@ fn menu(edit state: Game, columns: Size) {
 }
 
 const warning = Style { color: :yellow, bold: true }
+
+fn unsaved_warning(state: Game) {
+  if state.has_failed_to_save() { ui.label("Progress isn't being saved.", warning) }
+}
 
 // At 80 by 23, a longer name would leave no room for the list of levels.
 const longest_name = 640

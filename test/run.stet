@@ -1,6 +1,7 @@
 // Types into the built program, PROGRAM, on a terminal of its own, and checks what it draws.
 //
-// It solves the first level and quits. Whole screens are tested with a ui.Session.
+// It solves the first level, is killed, and has to remember. Whole screens are tested with a
+// ui.Session.
 import exec
 import net
 import settings
@@ -15,7 +16,7 @@ fn wait_for(terminal: net.Conn, edit screen: tui.Pane, text: Str) {
   }
 }
 
-fn main() {
+fn start() -> exec.Child {
   program = settings.program("PROGRAM") else panic("PROGRAM isn't set")
   options = exec.Start {
     input: :terminal,
@@ -23,9 +24,16 @@ fn main() {
     rows: 24,
     columns: 80,
     input_permit: exec.any_input(),
+    // The script starts in an empty folder, so this leaves the user's own scores alone.
+    settings: [exec.EnvVar { name: "XDG_STATE_HOME", value: "state" }],
   }
 
   :started(child) = exec.start(program, options) else panic("it didn't start")
+  child
+}
+
+fn solve_and_kill() {
+  child = start()
   terminal = Exec.stream(child, :input) else panic("it has no terminal")
   var screen = tui.Pane.new(80, 24, 0)
   wait_for(terminal, edit screen, "0 of 12 solved")
@@ -38,6 +46,21 @@ fn main() {
   for _ in 0..20 { terminal.add("ab ".repeat(30).bytes) }
   wait_for(terminal, edit screen, "1,805 keys")
   terminal.add("\x15Coem ot ym paryt!".bytes)
+  wait_for(terminal, edit screen, "Solved in 17 keys")
+  if Exec.signal(child, :kill, false) is not :done { panic("it couldn't be killed") }
+  _ = exec.wait_for_end(child)
+}
+
+fn come_back_and_quit() {
+  child = start()
+  terminal = Exec.stream(child, :input) else panic("it has no terminal")
+  var screen = tui.Pane.new(80, 24, 0)
+  wait_for(terminal, edit screen, "★ solved in 17 keys, par 17")
+  terminal.add("\r".bytes)
+  wait_for(terminal, edit screen, "#1 Swapper")
+  _ = Exec.resize(terminal, 15, 80)
+  wait_for(terminal, edit screen, "It is 80 by 15.")
+  _ = Exec.resize(terminal, 24, 80)
   wait_for(terminal, edit screen, "#1 Swapper")
   terminal.add("\x1b".bytes)
   wait_for(terminal, edit screen, "1 of 12 solved")
@@ -46,4 +69,9 @@ fn main() {
   // Read to the end, since it can't end while the terminal's buffer is full.
   while tasks.limit_waits(10s, () => terminal.next()) is not none {}
   if not exec.wait_for_end(child) is :exited(0) { panic("it didn't end cleanly") }
+}
+
+fn main() {
+  solve_and_kill()
+  come_back_and_quit()
 }

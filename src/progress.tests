@@ -1,0 +1,161 @@
+// These tests run the real main on a simulated machine, with a terminal for each game.
+import extra/tui
+import server/scenarios {
+  HostProcess, becomes_true, read_file, remove_file, start_command, write_file,
+}
+import ./helpers { typed }
+import ./main as program
+
+const folder = "/state/gremlin"
+const file = "/state/gremlin/scores.json"
+const warning = "Progress isn't being saved"
+
+const in_17 = "Coem ot ym paryt!"
+const in_19 = "x⌫Coem ot ym paryt!"
+const third_in_14 = "ADA⇤TEA WITH ⇤"
+
+// What the terminal sends for these keys.
+const down = "\x1b[B"
+const escape = "\x1b"
+const ctrl_c = "\x03"
+const ctrl_u = "\x15"
+
+fn on_machine(story: fn()) {
+  scenarios.run(program.main, autostart: false, settings: ["XDG_STATE_HOME=/state"], story)
+}
+
+fn screen(app: HostProcess) -> Text {
+  var pane = tui.Pane.new(80, 24, 0)
+  _ = pane.push(app.terminal_output().bytes)
+  pane.frame(0).text()
+}
+
+// Types the keys, and returns the screen as soon as it shows the text.
+fn press(app: HostProcess, script: Str, expected: Str) -> ignorable Text {
+  app.type_text(typed(script))
+  _ = becomes_true(5s, () => screen(app).contains(expected))
+  expect screen(app).contains(expected)
+  screen(app)
+}
+
+fn start_game() -> HostProcess {
+  app = start_command("", has_terminal: true)
+  press(app, "", "of 12 solved")
+  app
+}
+
+fn quit(app: HostProcess) {
+  app.type_text(ctrl_c)
+  expect app.wait_for_exit(1s) == 130
+}
+
+// The menu at the next start.
+fn next_menu() -> Text {
+  app = start_game()
+  menu = screen(app)
+  quit(app)
+  menu
+}
+
+// Goes from a solved level 1 to level 3, and solves it.
+fn solve_third(app: HostProcess) -> ignorable Text {
+  press(app, escape, "Levels")
+  press(app, "{down}{down}\r{third_in_14}", "Solved in 14")
+}
+
+test "a score outlasts a kill as soon as the screen says that it's solved" with scenarios {
+  on_machine(() => {
+    first = start_game()
+    expect not press(first, "\r{in_17}", "Solved").contains(warning)
+    first.signal(:kill)
+
+    second = start_game()
+    expect press(second, "", "1 of 12 solved").contains("★ solved in 17 keys, par 17")
+    expect press(second, "\r", "· 0 keys ·").contains("swaps its last two letters")
+    press(second, escape, "Levels")
+    press(second, "{down}\r", "#1 ???")
+  })
+}
+
+test "a better score is saved, and a worse one isn't" with scenarios {
+  on_machine(() => {
+    first = start_game()
+    press(first, "\r{in_19}", "Solved in 19")
+    quit(first)
+
+    second = start_game()
+    press(second, "", "✓ solved in 19 keys")
+    press(second, "\r{in_17}", "Solved in 17")
+    press(second, "{ctrl_u}{in_19}", "Solved in 19")
+    quit(second)
+    expect next_menu().contains("★ solved in 17 keys")
+  })
+}
+
+test "a score is saved even if the keys that leave its level come with it" with scenarios {
+  on_machine(() => {
+    app = start_game()
+    app.type_text("\r{in_17}{each("\r", ctrl_u)}{ctrl_c}")
+    expect app.wait_for_exit(1s) == 130 and next_menu().contains("★ solved in 17 keys")
+  })
+}
+
+test "a damaged file is named, and left as it is" with scenarios {
+  on_machine(() => {
+    first = start_game()
+    press(first, "\r{in_17}", "Solved")
+    quit(first)
+    write_file(file, "junk")
+
+    second = start_game()
+    expect press(second, "", "0 of 12 solved").contains(file)
+    solved = press(second, "{down}{down}\r{third_in_14}", "Solved")
+    expect solved.contains("#2 Shouter") and solved.contains(warning)
+    menu = press(second, escape, "1 of 12 solved")
+    expect menu.contains(warning) and menu.contains(file)
+    quit(second)
+    expect read_file(file) == "junk"
+  })
+}
+
+test "the next solve saves what couldn't be saved, and the warning goes" with scenarios {
+  on_machine(() => {
+    write_file(folder, "in the way")
+    app = start_game()
+    expect press(app, "\r{in_17}", "Solved").contains(warning)
+    remove_file(folder)
+    expect not solve_third(app).contains(warning)
+    expect not press(app, escape, "2 of 12 solved").contains(warning)
+    quit(app)
+    expect next_menu().contains("2 of 12 solved")
+  })
+}
+
+test "a solve that betters nothing tries again too, once a damaged file has gone" with scenarios {
+  on_machine(() => {
+    write_file(file, "junk")
+    app = start_game()
+    expect press(app, "\r{in_17}", "Solved in 17").contains(warning)
+    remove_file(file)
+    expect not press(app, "{ctrl_u}{in_19}", "Solved in 19").contains(warning)
+    expect not press(app, escape, "Levels").contains(file)
+    expect next_menu().contains("★ solved in 17 keys")
+  })
+}
+
+test "without XDG_STATE_HOME, scores are kept under HOME" with scenarios {
+  unset: [Str] = each(["HOME=/home/ada"], ["HOME=/home/ada", "XDG_STATE_HOME="])
+  scenarios.run(program.main, autostart: false, settings: unset, () => {
+    press(start_game(), "\r{in_17}", "Solved")
+    expect read_file("/home/ada/.local/state/gremlin/scores.json") is not none
+    expect next_menu().contains("1 of 12 solved")
+  })
+}
+
+test "with nowhere to save, she's warned and plays on" with scenarios {
+  scenarios.run(program.main, autostart: false, settings: ["HOME="], () => {
+    app = start_game()
+    expect press(app, "\r{in_17}", "Solved").contains(warning)
+    expect press(app, escape, "1 of 12 solved").contains(warning)
+  })
+}
