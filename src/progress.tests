@@ -1,7 +1,8 @@
 // These tests run the real main on a simulated machine, with a terminal for each game.
 import extra/tui
 import server/scenarios {
-  HostProcess, becomes_true, read_file, remove_file, start_command, write_file,
+  HostProcess, becomes_true, main_host, power_loss, read_file, remove_file, set_disk_fault,
+  start_command, wait, write_file,
 }
 import ./helpers { typed }
 import ./main as program
@@ -157,5 +158,79 @@ test "with nowhere to save, she's warned and plays on" with scenarios {
     app = start_game()
     expect press(app, "\r{in_17}", "Solved").contains(warning)
     expect press(app, escape, "1 of 12 solved").contains(warning)
+  })
+}
+
+test "with two games open, each level keeps the best score from either" with scenarios {
+  on_machine(() => {
+    (first, second) = (start_game(), start_game())
+    press(first, "\r{in_17}", "Solved in 17")
+    press(second, "\r{in_19}", "Solved in 19")
+    solve_third(second)
+    quit(first)
+    quit(second)
+    menu = next_menu()
+    expect menu.contains("2 of 12 solved")
+    expect menu.contains("★ solved in 17 keys, par 17") and menu.contains("★ solved in 14 keys")
+  })
+}
+
+// Three games each get the last key of a solution at the same moment. Level 2 was saved before.
+test "whatever fails while several games save, no saved score is lost or made worse"
+    with scenarios {
+  on_machine(() => {
+    earlier = start_game()
+    press(earlier, "{down}\rolons⇤Bring bal l←⌫→→⌦", "Solved")
+    quit(earlier)
+
+    apps = [start_game(), start_game(), start_game()]
+    press(apps[0], "\rCoem ot ym paryt", "16 keys")
+    press(apps[1], "\rx⌫Coem ot ym paryt", "18 keys")
+    press(apps[2], "{down}{down}\rADA⇤TEA WITH ", "13 keys")
+    simulate(() => {
+      for at, last_key in ["!", "!", "⇤"] { apps[at].type_text(typed(last_key)) }
+      wait(10s)
+    })
+
+    was_saved =
+      apps.map(app => screen(app).contains("Solved") and not screen(app).contains(warning))
+    power_loss()
+    menu = next_menu()
+    expect menu.contains("solved in 22 keys, par 22") and not menu.contains(file)
+    if was_saved[0] { expect menu.contains("solved in 17 keys, par 17") }
+    if was_saved[1] { expect menu.contains("keys, par 17") }
+    if was_saved[2] { expect menu.contains("solved in 14 keys, par 14") }
+  })
+}
+
+test "a game that's suspended in its save doesn't hang another" with scenarios {
+  on_machine(() => {
+    (suspended, other) = (start_game(), start_game())
+    press(suspended, "\r{in_19}", "Solved in 19")
+    set_disk_fault(:slow(1s))
+    suspended.type_text("{ctrl_u}{in_17}")
+    _ = becomes_true(10s, () => main_host().edit_disk((edit disk) => disk.files.size > 1))
+    suspended.signal(:stop)
+    set_disk_fault(:ok)
+    expect press(other, "{down}{down}\r{third_in_14}", "Solved").contains(warning)
+
+    suspended.signal(:cont)
+    expect not press(suspended, "", "Solved in 17").contains(warning)
+    press(other, ctrl_u, "0 keys")
+    expect not press(other, third_in_14, "Solved").contains(warning)
+    expect next_menu().contains("2 of 12 solved")
+  })
+}
+
+test "a signal in the middle of a save lets it finish" with scenarios {
+  on_machine(() => {
+    app = start_game()
+    set_disk_fault(:slow(300ms))
+    app.type_text("\r{in_17}")
+    wait(100ms)
+    app.signal(each(:term, :hup))
+    expect app.wait_for_exit(5s) is not none and not screen(app).contains("Solved")
+    set_disk_fault(:ok)
+    expect next_menu().contains("1 of 12 solved")
   })
 }
