@@ -5,6 +5,7 @@ import ./game { Game }
 import ./gremlin_view
 import ./puzzle { Puzzle }
 import ./puzzle_view
+import ./scores
 import ./window
 
 // No key, in a puzzle or in the menu, changes a level, or loses or worsens a score.
@@ -22,10 +23,27 @@ spec fn keeps_idle_puzzles(before: Game, after: Game) -> Bool {
   }
 }
 
+// Each new score is due to be saved, no unsaved one is dropped, and none is there unless she got
+// it.
+spec fn tracks_unsaved_scores(before: Game, after: Game) -> Bool {
+  played = after.puzzles[after.selected]
+  if before.puzzles.get(after.selected) is some(was) and was.best == played.best {
+    after.unsaved == before.unsaved
+  } else {
+    played.best is some(keys) and after.is_save_due and {
+      earned = scores.Score { level: scores.id_of(played.level), keys }
+      scores.keeps(after.unsaved, before.unsaved)
+        and scores.keeps(after.unsaved, [earned])
+        and every score in after.unsaved { score == earned or before.unsaved.has(score) }
+    }
+  }
+}
+
 // This runs again after every key or timer, so change the state only inside a handler, such as
 // `if ui.is_pressed(…)` or `if ui.every(…)`.
 pub fn show(edit state: Game) {
   claim keeps_levels_and_scores(old state, state) and keeps_idle_puzzles(old state, state)
+  claim tracks_unsaved_scores(old state, state)
 
   // The puzzle in play can't be swapped for a fresh one, and only its own keys can take text away.
   claim never uses Puzzle.new
@@ -41,6 +59,7 @@ pub fn show(edit state: Game) {
 
 fn show_at(edit state: Game, columns: Size, rows: Size) {
   claim keeps_levels_and_scores(old state, state) and keeps_idle_puzzles(old state, state)
+  claim tracks_unsaved_scores(old state, state)
 
   // In a window that's too small, no text changes, no flash moves on, and she's told why.
   claim if columns < 80 or rows < 23 { state == old state and window.ask_for_room called }
@@ -59,11 +78,12 @@ fn play(edit state: Game) {
   edit current = state.puzzles[state.selected]
   (was_solved, earlier_best) = (current.is_solved(), current.best)
   puzzle_view.show(edit current, state.selected + 1)
-  if current.is_solved() {
-    if not was_solved { state.note_solve(earlier_best) }
-    unsaved_warning(state)
+  is_solved = current.is_solved()
+  if current.best != earlier_best or (is_solved and not was_solved) {
+    state.note_solve(earlier_best)
   }
 
+  if is_solved { unsaved_warning(state) }
   if ui.is_pressed(:escape, help: "levels") { state.is_playing = false }
 }
 
