@@ -111,14 +111,16 @@ fn menu(edit state: Game, columns: Size) {
   ui.panel(
     "Levels · {state.solved_count()} of {state.puzzles.size} solved",
     padding: (1, 0),
-    () => {
+    // A list forgets how far it has scrolled once it isn't drawn, as in a small window. This one
+    // starts afresh for each selection, so it always comes back the same.
+    () => ui.component("{state.selected}", () => {
       state.selected = ui.list(
         "levels",
         state.puzzles.size,
         state.selected,
         at => level_row(state.puzzles[at], at + 1),
       )
-    },
+    }),
   )
 
   if ui.is_pressed(:enter, help: "play") { state.is_playing = true }

@@ -421,3 +421,25 @@ test "a name that no screen could hold is shown by its end" {
   expect screen.replace("\n", "").contains("/folder/gremlin/scores.json")
   expect screen.contains("A finishing touch") and screen.contains("q quit")
 }
+
+// A warning leaves too few rows for all the levels.
+test "a list that has scrolled is where she left it after a small window" {
+  var player = Player { state: Game { ..Game.new(), unreadable_file: "scores.json" } }
+  player.resize(80, 23)
+  before = player.send("{down.repeat(each(0, 10, 11))}{"\x1b[A".repeat(each(0, 4))}")
+  player.resize(80, 7)
+  expect player.resize(80, 23).runs() == before.runs()
+}
+
+test "the list's own keys and the mouse choose a level" {
+  var player = Player { state: Game.new() }
+  click_third = "\x1b[<0;10;12M\x1b[<0;10;12m"
+  for (keys, title) in [
+    ("\x1b[F", "The guest list"),
+    ("\x1b[H", "A finishing touch"),
+    (click_third, "Don't look back"),
+    ("\x1b[6~", "The guest list"),
+  ] {
+    expect ui.highlighted_text(player.send(keys)).contains(title)
+  }
+}
