@@ -1,6 +1,7 @@
 // These tests run the real main on a fake terminal. Time is simulated, so waiting takes no time.
 import sockets { FakeSignals }
 import system { FakeEnv, FakeLog, FakeStdin, FakeStdout }
+import tasks
 import unix { FakeTerminal }
 
 with Env = FakeEnv.new(),
@@ -45,4 +46,24 @@ test "the game goes on after Ctrl-Z has suspended it in the menu" {
   Stdin.after(2s, "\rCoem ot ym paryt!")
   Stdin.after(3s, "\x03")
   expect main() == 130 and Stdout.out.contains("Swapper")
+}
+
+// The signal that tells of a resize can come after the keys that followed it. Here it never comes.
+test "keys are ignored from the moment that the window is too small" {
+  run_as_written()
+  Stdin.after(1s, "\rCome")
+  Stdin.after(3s, each(" ", "x", "\x7f", "\x1a", "\x15"))
+  Stdin.after(5s, "abc")
+  Stdin.after(6s, "\x03")
+  _ = tasks.all(
+    () => main(),
+    () => {
+      _ = tasks.sleep(2s)
+      Terminal.rows = 7
+      _ = tasks.sleep(2s)
+      Terminal.rows = 24
+    },
+  )
+
+  expect Stdout.out.contains("Comeabc")
 }
