@@ -20,6 +20,10 @@ claim never uses gremlin_view.rules except [puzzle_view.show]
 // Only a line's own panel runs its clock, so its flashes wait while it's off the screen.
 claim never uses puzzle.Puzzle.tick except [puzzle_view.pad_panel]
 
+// No key or frame gets round the view's check on the window's size.
+claim never uses puzzle.Puzzle.press except [view.show]
+claim never uses puzzle_view.show except [view.show]
+
 // Whatever is written goes through the one function that's proved to keep the saved scores.
 claim never uses files except [ScoreFile.load, ScoreFile.save]
 claim never uses ScoreFile.save except [progress.save_if_due]
@@ -34,7 +38,9 @@ const time_to_stop = 5s
 fn run_on_screen(edit app: Game, file: ScoreFile?) -> ui.Ending {
   (ending, received) = terminal.full_screen(time_to_stop, screen => with ScreenIo = screen.io() {
     ui.run(edit app, (edit draft, edit provider) => {
-      with ui.View = edit provider { view.show(edit draft) }
+      // Layout's size won't do, since a key can arrive before the news of a resize.
+      (columns, rows) = screen.size()
+      with ui.View = edit provider { view.show(edit draft, columns, rows) }
 
       // The view runs again before it's painted, so the screen says "Solved" only after this.
       progress.save_if_due(edit draft, file)

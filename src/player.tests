@@ -6,7 +6,11 @@ import ./level { Level }
 import ./puzzle { Puzzle }
 import ./view
 
-pub data Player { state: Game, session: ui.Session = ui.Session.new((80, 24)) }
+pub data Player {
+  state: Game,
+  size: (Int, Int) = (80, 24),
+  session: ui.Session = ui.Session.new((80, 24)),
+}
 
 // She's playing a game that has only this level.
 pub fn Player.new(played: Level) -> Player {
@@ -22,11 +26,19 @@ pub fn Player.current(self) -> read Puzzle { @state.puzzles[@state.selected] }
 // Returns the screen after these keys.
 pub fn Player.send(edit self, keys: Str) -> ignorable tui.Frame {
   @session.send_keys(keys)
-  @session.render((edit provider) => with ui.View = edit provider { view.show(edit @state) })
+  @session.render((edit provider) => with ui.View = edit provider {
+    view.show(edit @state, @size.0, @size.1)
+  })
+}
+
+// Changes the window's size without drawing a frame.
+pub fn Player.set_size(edit self, columns: Int, rows: Int) {
+  @size = (columns, rows)
+  @session.resize(@size)
 }
 
 pub fn Player.resize(edit self, columns: Int, rows: Int) -> ignorable tui.Frame {
-  @session.resize((columns, rows))
+  @set_size(columns, rows)
   @send("")
 }
 

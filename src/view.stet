@@ -41,7 +41,7 @@ spec fn tracks_unsaved_scores(before: Game, after: Game) -> Bool {
 
 // This runs again after every key or timer, so change the state only inside a handler, such as
 // `if ui.is_pressed(…)` or `if ui.every(…)`.
-pub fn show(edit state: Game) {
+pub fn show(edit state: Game, columns: Int, rows: Int) {
   claim keeps_levels_and_scores(old state, state) and keeps_idle_puzzles(old state, state)
   claim tracks_unsaved_scores(old state, state)
 
@@ -49,17 +49,6 @@ pub fn show(edit state: Game) {
   claim never uses Puzzle.new
   claim never uses Puzzle.wipe except [puzzle_view.typing_keys]
   claim never uses Puzzle.undo except [puzzle_view.typing_keys]
-
-  // Nothing gets round the check on the window's size.
-  claim never uses Puzzle.press except [show_at]
-  claim never uses puzzle_view.show except [show_at]
-
-  ui.with_size((columns, rows) => show_at(edit state, columns, rows))
-}
-
-fn show_at(edit state: Game, columns: Size, rows: Size) {
-  claim keeps_levels_and_scores(old state, state) and keeps_idle_puzzles(old state, state)
-  claim tracks_unsaved_scores(old state, state)
 
   // In a window that's too small, no text changes, no flash moves on, and she's told why.
   claim if columns < 80 or rows < 23 { state == old state and window.ask_for_room called }
@@ -89,7 +78,7 @@ fn play(edit state: Game) {
 
 const instructions = "Type each invitation exactly. The editor has secret habits, so experiment on the scratch line and watch what flashes. Then move the caret, delete and split words to slip past the habits, or put them to work."
 
-fn menu(edit state: Game, columns: Size) {
+fn menu(edit state: Game, columns: Int) {
   is_finished = state.solved_count() == state.puzzles.size
   ui.row(() => {
     gremlin_view.face(if is_finished { :proud } else { :watchful })
@@ -136,7 +125,7 @@ fn unsaved_warning(state: Game) {
 // At 80 by 23, a longer name would leave no room for the list of levels.
 const longest_name = 640
 
-fn unreadable_warning(name: Str, columns: Size) {
+fn unreadable_warning(name: Str, columns: Int) {
   ui.label("You started with nothing solved, as this file is damaged or can't be read:", warning)
 
   // This fills each row, where wrapping between words could leave half of it empty.

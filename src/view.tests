@@ -16,8 +16,9 @@ fn after_typing(groups: [Str]) -> (Game, Text) {
   var state = Game.new(), session = ui.Session.new((80, 24)), screen = ""
   for keys in groups {
     session.send_keys(keys)
-    screen =
-      session.render((edit provider) => with ui.View = edit provider { show(edit state) }).text()
+    screen = session
+      .render((edit provider) => with ui.View = edit provider { show(edit state, 80, 24) })
+      .text()
   }
 
   (state, screen)
@@ -59,7 +60,10 @@ test "no keys and no size of screen break the game" (choices: List<u8>, columns:
   var state = Game.new(), session = ui.Session.new(size)
   phrases = ["Coem ot ym paryt!", "ab ", "rri", "\x1b[D", "\x1b[H", "\x7f", down]
   for choice in choices.first_items(40) {
-    _ = session.render((edit provider) => with ui.View = edit provider { show(edit state) })
+    _ = session.render((edit provider) => with ui.View = edit provider {
+      show(edit state, size.0, size.1)
+    })
+
     events = session.active_events()
     if choice % 2 == 0 and not events.is_empty() {
       session.send_event(events[choice / 2 % events.size])
@@ -357,7 +361,7 @@ test "in any window, she sees all that she needs, or else the game waits and say
     if move is :command(:undo) and not twin.state.is_playing and not is_too_small { continue }
 
     // The keys arrive along with the new size, before a frame has been drawn in it.
-    player.session.resize((columns, rows))
+    player.set_size(columns, rows)
     frame = ponder(edit player, bytes)
     if is_too_small {
       (shown, whole) = (frame.text().words().list(), notice(columns, rows))
