@@ -20,8 +20,12 @@ pub fn ScoreFile.load(self) -> List<Score> {
   claim never uses files except [files.read]
 
   // If an ordinary file is in the folder's way, nothing can have been saved there.
-  contents = io.read(@path()) catch io.Error { reason: :missing | :not_folder, .. } { return [] }
-  scores.decode(contents) else fail Damaged {}
+  found = io.stat(@path()) catch io.Error { reason: :not_folder, .. } { none }
+  kind = found?.kind else return []
+
+  // Reading a pipe would wait for ever.
+  if kind is not :file { fail Damaged {} }
+  scores.decode(io.read(@path())) else fail Damaged {}
 }
 
 // How long to wait for another game's save. That one may be suspended, and this screen is frozen

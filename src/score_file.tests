@@ -37,6 +37,11 @@ test "a damaged file is left exactly as it is" {
   expect Fs.files.get(name) == contents.bytes
 }
 
+test "anything but a file in its place is damage" {
+  io.make_folders(name)
+  expect score_file().load() fails Damaged {}
+}
+
 test "a file that can't be read isn't taken for a missing one" {
   file = score_file()
   file.save([score(1, 17)])
