@@ -426,6 +426,23 @@ test "a name that no screen could hold is shown by its end" {
   expect screen.contains("A finishing touch") and screen.contains("q quit")
 }
 
+test "every warning fits in 80 by 23, on the fullest screens that have one" {
+  var player = Player.on_level(12)
+  player.resize(80, 23)
+  player.send(typed("eriot!⇤Gr→rlirisG⌫o→ "))
+
+  // This is how main leaves the game when it can't save.
+  player.state.is_save_due = false
+  player.state.unreadable_file = "{"/folder".repeat(88)}/gremlin/scores.json"
+  solved = player.send("")
+  expect solved.text().contains("Progress isn't being saved")
+  expect_rules(solved, levels.all[11].design.habits)
+
+  menu_text = player.send(escape).text()
+  expect menu_text.contains("Progress isn't being saved") and menu_text.contains("The guest list")
+  expect player.state.unreadable_file is some(name) and menu_text.replace("\n", "").contains(name)
+}
+
 // A warning leaves too few rows for all the levels.
 test "a list that has scrolled is where she left it after a small window" {
   var player = Player { state: Game { ..Game.new(), unreadable_file: "scores.json" } }
