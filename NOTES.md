@@ -41,14 +41,13 @@ None.
 - In a window that's too small, even Ctrl-Z and the mouse do nothing, and flashes wait.
 - At 80 by 23 or more, the invitation, both lines, the hint, the revealed rules and any warning are
   never cut off. The notebook gives way first, and the list of levels scrolls.
-- A best score is saved before the screen says "Solved". Only scores are kept, so a solved level opens
-  with empty lines and its rules shown.
+- A best score is saved before the screen says "Solved".
 - A score belongs to a level's invitation and its habits in their order. A saved score that matches
   no level is kept, but not shown or counted.
-- With two games open, each level keeps the best score from either. A game shows the other's scores
-  only from its next start.
+- With two games open, each shows the other's scores only from its next start.
 - If the file is damaged or can't be read, the game starts with nothing solved, and the menu says so
   and names it. Nothing is saved over it. A score that was edited by hand counts as damage.
+- If that file's path is longer than 640 bytes, the menu shows its last 640, since more can't fit.
 - While a score is unsaved, the solved screen and the menu say "Progress isn't being saved". Each
   solve tries again, even one that betters nothing. If that works, every warning goes.
 - An ordinary file where the folder should be counts as nothing saved, and not as damage. So does
