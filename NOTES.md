@@ -4,6 +4,8 @@
 None.
 
 ## Rules that must always hold
+A surprise party is a level, so all that's said of levels here holds for parties too.
+
 1. A level's habits never change while I play it, and they always take their turns in one order.
 2. The gremlin never changes my text without a flash at the place where it did so.
 3. However one correction sets off another, they stop, and I get to type again.
@@ -14,6 +16,10 @@ None.
 7. The gremlin never changes my text while the window is too small for me to see it.
 8. A score that has been saved is never lost or made worse, however the game ends and however many
    are open.
+9. A party's number always means the same invitation, habits, order and par, on any machine,
+   whatever has been played or saved.
+10. Every party can be solved in par.
+11. Solving a party or a level never scores another, or shows another's rules.
 
 ## Other rules that a player would notice
 - After a key, each habit has one turn, in order, and sees what the earlier ones did. Only the Smudger
@@ -30,17 +36,19 @@ None.
   Editing keys are then ignored until it's started again.
 - The score counts the keys on the invitation since it was last wiped, less any that were undone.
   The scratch line and hints cost nothing.
-- Undoing and wiping wake no habit. A wipe can't be undone, and Ctrl-Z suspends only in the menu.
+- Undoing and wiping wake no habit. A wipe can't be undone, and Ctrl-Z suspends only in the menu
+  and the list of parties.
 - Undoing a key takes away its own flashes. Those of earlier keys carry on as if it had never been
   pressed.
 - The corrections in a chain flash one after another. Flashes wait while their line is off the screen,
   as after Esc, or as the scratch line is once the level is solved, and go on when it's back.
-- Where flashes overlap, the newest is on top. The notebook lists corrections even once they're undone.
+- Where flashes overlap, the newest is on top. The notebook lists corrections even once they're undone,
+  and each of its rows says which line it happened on.
 - A habit's number and color give its place in the order, even while its rule is hidden.
 - A line can be of any length, and scrolls. A change that's out of sight flashes the arrow on its side.
 - In a window that's too small, even Ctrl-Z and the mouse do nothing, and flashes wait.
 - At 80 by 23 or more, the invitation, both lines, the hint, the revealed rules and any warning are
-  never cut off. The notebook gives way first, and the list of levels scrolls.
+  never cut off. The notebook gives way first, and the lists of levels and parties scroll.
 - A best score is saved before the screen says "Solved".
 - A score belongs to a level's invitation and its habits in their order. A saved score that matches
   no level is kept, but not shown or counted.
@@ -54,3 +62,25 @@ None.
   having neither XDG_STATE_HOME nor HOME. Either way, the warning comes with the first solve.
 - If the folder is deleted during a game, only the scores that are saved after that come back.
 - A save waits up to two seconds for another game's, and then counts as one that failed.
+
+## Rules for the surprise parties
+- They're numbered 1 to 300, and have two, three and four habits in turn, none twice. Each habit is
+  in at least 20 of them.
+- An invitation is real English, of 10 to 24 characters, and isn't one of the twelve levels'. There
+  are at least 60, and none comes twice in ten parties in a row, or twice with the same set of habits.
+- Par is at most twice the invitation's length. With any one key left out, the solution doesn't
+  solve the party at any point. Nor does typing the invitation straight, or backwards with Home
+  after each character.
+- Each habit makes a correction when the invitation is typed straight, or when the solution is.
+- Every party has the same greeting, so that it gives nothing away.
+- The hint names the first half of the solution's keys, rounded down, or all of them once the party
+  has a score. As in a level, it can't be opened while the screen says "Solved", and one that was
+  open is still open after Ctrl-U.
+- The list first opens at the lowest unsolved party, or at 1 if there's none, and afterwards where
+  it was left. After `--party 42`, that's at 42. It has the same warnings about saving as the menu.
+- In the list, a digit that would pass 300 starts a new number, and a leading 0 does nothing. Any
+  other key ends the number, and so does choosing another party with the mouse.
+- Enter on a solved party goes on to the next number, solved or not, or to the list after 300.
+- The gremlin's farewell in the menu waits only for the twelve levels.
+- A missing or wrong value for `--party` is reported on standard error, with exit code 2.
+- Neither starting the game nor opening a party takes more than half a second.
