@@ -37,10 +37,13 @@ pub fn show(notes: [Note]) {
   )
 }
 
+// In 80 columns the longest rows lose their end. That's only text after the change, which the first
+// excerpt shows too.
 fn note_row(note: Note) {
   step = note.correction
   style = slot_style(step.slot)
   ui.row(gap: 1, () => {
+    ui.label(note.place.title.lower_ascii(), style: Style { dim: true }, width: :fixed(12))
     ui.label(key_name(note.key), align: :right, width: :fixed(9))
     ui.label("woke #{step.slot + 1}", style: style, width: :fixed(8))
     ui.styled_text(

@@ -11,8 +11,8 @@ pub table Place | title: Str {
   scratch       | "Scratch line"
 }
 
-// A correction on either line, with the key that set it off.
-pub data Note { key: Key, correction: Correction }
+// A correction, with the line that it was made on and the key that set it off.
+pub data Note { place: Place, key: Key, correction: Correction }
 
 // More than a screen shows. Each note holds two copies of its line, so the older ones are dropped.
 const notes_kept = 100
@@ -128,7 +128,7 @@ pub fn Puzzle.press(edit self, key: Key) {
   now = @now(@focus)
   edit pad = if @focus is :scratch { @scratch } else { @invitation }
   for correction in pad.press(@level.design.habits, key, now) {
-    @notes.push(Note { key, correction })
+    @notes.push(Note { place: @focus, key, correction })
   }
 
   if @notes.size > notes_kept { @notes.remove_range(0, @notes.size - notes_kept) }

@@ -272,8 +272,27 @@ test "the notebook lists each step of a chain, with its key and its habit's numb
   var player = Player.on_level(7)
   player.send("Warmri")
   rows = player.wait(1m).text().lines().filter(row => row.contains("woke"))
+  expect rows.map(row => row.words().list().join(" ")) == [
+    "│ invitation m woke #1 Warm → War │",
+    "│ invitation i woke #2 Warri → Warn │",
+    "│ invitation i woke #2 Warn → Wam │",
+  ]
+}
+
+test "each row of the notebook says which line it happened on, wherever she is now" {
+  var player = Player.on_level(1)
+  rows =
+    player.send("Come \tab {each("", "\t")}").text().lines().filter(row => row.contains("woke"))
   expect rows.map(row => row.words().list().join(" "))
-    == ["│ m woke #1 Warm → War │", "│ i woke #2 Warri → Warn │", "│ i woke #2 Warn → Wam │"]
+    == ["│ invitation Space woke #1 Come· → Coem· │", "│ scratch line Space woke #1 ab· → ba· │"]
+}
+
+test "the notebook's longest row still shows the whole change in 80 columns" {
+  var player = Player.on_level(4)
+  screen = player.send("\t123456789012{home}12345678901and ").text()
+  expect screen.contains(
+    "scratch line     Space woke #1  …2345678901and·123456789…  →  …2345678901&·"
+  )
 }
 
 test "a full notebook shows the newest corrections" {
