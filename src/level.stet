@@ -7,7 +7,8 @@ import ./line { Key, Line, parse_keys }
 pub data Design {
   title: Text,
   greeting: Text,
-  hint: Text,
+  // With no written hint, the game shows keys of the solution.
+  hint: Text?,
   invitation: Text,
   habits: List<Habit>,
   solution: Text,

@@ -1,23 +1,11 @@
 // Lists the latest corrections, so that the player can study them after their flashes have gone.
 import extra/term_ui as ui
 import extra/tui { Run, Style }
-import ./line { Key }
-import ./line_view { slot_style, visible }
+import ./line_view { key_name, slot_style, visible }
 import ./puzzle { Note }
 
 // How many characters are shown on each side of a change.
 const context = 10
-
-table key_name(key: Key) -> Text {
-  :char(' ')  => "Space"
-  :char(char) => "{Char(char)}"
-  :left       => "Left"
-  :right      => "Right"
-  :home       => "Home"
-  :end        => "End"
-  :backspace  => "Backspace"
-  :delete     => "Delete"
-}
 
 pub fn show(notes: [Note]) {
   ui.panel(

@@ -85,6 +85,18 @@ pub fn Puzzle.revealed_habits(self) -> [Habit]? {
   if @best is none { none } else { @level.design.habits[..] }
 }
 
+// The start of the solution, for a level that has no written hint.
+pub fn Puzzle.hinted_keys(self) -> [Key] {
+  claim result == @level.solution[..result.size]
+  claim if @best is none {
+    @level.par() - 1 <= 2 * result.size <= @level.par()
+  } else {
+    result.size == @level.par()
+  }
+
+  if @best is none { @level.solution[..@level.par() / 2] } else { @level.solution[..] }
+}
+
 pub fn Puzzle.pad(self, place: Place) -> read Pad {
   if place is :scratch { @scratch } else { @invitation }
 }

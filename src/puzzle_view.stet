@@ -50,7 +50,15 @@ fn remark(current: Puzzle) -> (Mood, Text) {
     return (:beaten, "Solved in {used} keys! {verdict}")
   }
 
-  if current.shows_hint { return (:watchful, current.level.design.hint) }
+  if current.shows_hint {
+    (shown, par) = (current.hinted_keys().size, current.level.par())
+    which = if shown < par { "the first {shown} of my" } else { "all" }
+    return (
+      :watchful,
+      current.level.design.hint else "Here are {which} {par} keys. Press each in turn:",
+    )
+  }
+
   latest = pad.flashes.last_where(flash => flash.phase(now) is not :over)
     else return (:watchful, current.level.design.greeting)
   (:proud, boasts[(latest.slot + latest.start.seconds()).floor_mod(boasts.size)])
@@ -63,11 +71,20 @@ fn header(current: Puzzle, number: Int) {
     ui.column(width: :fill, () => {
       ui.label("{number}. {current.level.design.title}", style: Style { bold: true })
       ui.text("“{speech}”", style: if mood is :beaten { success } else { Style { italic: true } })
+      if current.shows_hint and current.level.design.hint is none and not current.is_solved() {
+        key_list(current.hinted_keys())
+      }
+
       if current.revealed_habits() is none {
         gremlin_view.secret_habits(current.level.design.habits.size)
       }
     })
   })
+}
+
+// Spaces only separate the keys here, so the space bar goes by its name, as the other keys do.
+fn key_list(keys: [Key]) {
+  ui.text(keys.map(key => line_view.key_name(key)).join(" "), style: Style { bold: true })
 }
 
 fn pad_panel(edit current: Puzzle, place: Place) {

@@ -4,6 +4,7 @@ import ./flashes
 import ./habits
 import ./helpers { BusyKey, key_bytes, level_with }
 import ./ink { Ink, InkedLine }
+import ./level { Design, Level }
 import ./levels
 import ./player { Player }
 
@@ -347,10 +348,24 @@ test "Backspace works whichever byte the terminal sends for it" {
 
 test "Ctrl-G shows the hint, which stays while she types, and hides it again" {
   var player = Player.on_level(each(1..=12))
-  hint = copy player.current().level.design.hint
+  hint = copy player.current().level.design.hint else panic("it has no written hint")
   expect not player.send("").text().contains(hint)
   expect player.send("\x07Come ").text().contains(hint)
   expect not player.send("\x07").text().contains(hint)
+}
+
+test "with no written hint, Ctrl-G names half of the keys, or all once there's a score" {
+  design = Design { ..levels.all[5].design, hint: none }
+  var player = Player.new(Level.verified(design) else panic("no level"))
+  expect not player.send("").text().contains("W e a r")
+  screen = player.send("\x07").text()
+  expect screen.contains("the first 6 of my 13 keys") and screen.contains("#1 ??? #2 ???")
+  expect screen.lines()[2].trim().ends_with("  W e a r a t")
+  expect not player.send(helpers.typed(design.solution)).text().contains("W e a r")
+  screen_after = player.send(ctrl_u).text()
+  expect screen_after.contains("all 13 keys")
+  expect screen_after.lines()[2].trim().ends_with("  W e a r a t Left Backspace a a Backspace h a")
+  expect not player.send("\x07").text().contains("W e a r")
 }
 
 test "every key that a solution could need can be typed at the terminal" {
