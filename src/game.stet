@@ -1,12 +1,10 @@
 // The whole game: a puzzle for each level, which is kept as the player left it.
 import ./levels
-import ./puzzle { Puzzle }
 import ./scores { Score }
+import ./shelf { Shelf }
 
-// `selected` is the puzzle that's being played, or else the one that the menu points at.
 pub data Game {
-  puzzles: List<Puzzle>,
-  selected: Size = 0,
+  levels: Shelf,
   is_playing: Bool = false,
   // The best scores from this run that haven't reached the file yet.
   unsaved: List<Score> = [],
@@ -14,29 +12,17 @@ pub data Game {
   is_save_due: Bool = false,
   // The name of the file of scores, if it was damaged or couldn't be read at the start.
   unreadable_file: Text? = none,
-} where selected < puzzles.size
-
-pub fn Game.new(saved: [Score] = []) -> Game {
-  // A level starts with a score, and so with its rules shown, just when one was saved for it.
-  claim result.puzzles.size == levels.all.size and every at, level in levels.all {
-    result.puzzles[at].level == level
-      and result.puzzles[at].best == scores.best_for(saved, scores.id_of(level))
-  }
-
-  Game {
-    puzzles: levels.all.map(
-      level => Puzzle.new(level, scores.best_for(saved, scores.id_of(level)))
-    ),
-  }
 }
 
-pub fn Game.solved_count(self) -> Size {
-  @puzzles.count(each_puzzle => each_puzzle.best is not none)
+pub fn Game.new(saved: [Score] = []) -> Game {
+  claim result.levels.starts_with(levels.all, saved)
+
+  Game { levels: Shelf.new(levels.all, saved) }
 }
 
 // Call this when the selected puzzle has just been solved. Its score had been `earlier_best`.
 pub fn Game.note_solve(edit self, earlier_best: Size?) {
-  solved = @puzzles[@selected]
+  solved = @levels.current()
   if solved.best is some(keys) and keys != earlier_best {
     scores.add(edit @unsaved, Score { level: scores.id_of(solved.level), keys })
   }
@@ -48,5 +34,9 @@ pub fn Game.has_failed_to_save(self) -> Bool { not @unsaved.is_empty() and not @
 
 // Goes on to the next level, or after the last one, back to the menu.
 pub fn Game.advance(edit self) {
-  if @selected + 1 < @puzzles.size { @selected += 1 } else { @is_playing = false }
+  if @levels.selected + 1 < @levels.puzzles.size {
+    @levels.selected += 1
+  } else {
+    @is_playing = false
+  }
 }

@@ -4,6 +4,7 @@ import extra/tui
 import ./game { Game }
 import ./level { Level }
 import ./puzzle { Puzzle }
+import ./shelf { Shelf }
 import ./view
 
 pub data Player {
@@ -14,14 +15,16 @@ pub data Player {
 
 // She's playing a game that has only this level.
 pub fn Player.new(played: Level) -> Player {
-  Player { state: Game { puzzles: [Puzzle.new(played)], is_playing: true } }
+  Player { state: Game { levels: Shelf.new([played]), is_playing: true } }
 }
 
 pub fn Player.on_level(number: Int) -> Player {
-  Player { state: Game { ..Game.new(), selected: number - 1, is_playing: true } }
+  var state = Game { ..Game.new(), is_playing: true }
+  state.levels.selected = number - 1
+  Player { state }
 }
 
-pub fn Player.current(self) -> read Puzzle { @state.puzzles[@state.selected] }
+pub fn Player.current(self) -> read Puzzle { @state.levels.current() }
 
 // Returns the screen after these keys.
 pub fn Player.send(edit self, keys: Str) -> ignorable tui.Frame {

@@ -10,24 +10,27 @@ import ./window
 
 // No key, in a puzzle or in the menu, changes a level, or loses or worsens a score.
 spec fn keeps_levels_and_scores(before: Game, after: Game) -> Bool {
-  after.puzzles.size == before.puzzles.size and every at, was in before.puzzles {
-    after.puzzles[at].level == was.level
-      and if was.best is some(best) { after.puzzles[at].best is some(kept) and kept <= best }
-  }
+  after.levels.puzzles.size == before.levels.puzzles.size
+    and every at, was in before.levels.puzzles {
+      after.levels.puzzles[at].level == was.level
+        and if was.best is some(best) {
+          after.levels.puzzles[at].best is some(kept) and kept <= best
+        }
+    }
 }
 
 // A puzzle that isn't being played stays as she left it, with its text and its waiting flashes.
 spec fn keeps_idle_puzzles(before: Game, after: Game) -> Bool {
-  every at, was in before.puzzles {
-    if not before.is_playing or at != after.selected { after.puzzles.get(at) == was }
+  every at, was in before.levels.puzzles {
+    if not before.is_playing or at != after.levels.selected { after.levels.puzzles.get(at) == was }
   }
 }
 
 // Each new score is due to be saved, no unsaved one is dropped, and none is there unless she got
 // it.
 spec fn tracks_unsaved_scores(before: Game, after: Game) -> Bool {
-  played = after.puzzles[after.selected]
-  if before.puzzles.get(after.selected) is some(was) and was.best == played.best {
+  played = after.levels.puzzles[after.levels.selected]
+  if before.levels.puzzles.get(after.levels.selected) is some(was) and was.best == played.best {
     after.unsaved == before.unsaved
   } else {
     played.best is some(keys) and after.is_save_due and {
@@ -60,13 +63,11 @@ pub fn show(edit state: Game, columns: Int, rows: Int) {
 }
 
 fn play(edit state: Game) {
-  if state.puzzles[state.selected].is_solved() and ui.is_pressed(:enter, help: "next") {
-    state.advance()
-  }
+  if state.levels.current().is_solved() and ui.is_pressed(:enter, help: "next") { state.advance() }
 
-  edit current = state.puzzles[state.selected]
+  edit current = state.levels.current()
   (was_solved, earlier_best) = (current.is_solved(), current.best)
-  puzzle_view.show(edit current, state.selected + 1)
+  puzzle_view.show(edit current, state.levels.selected + 1)
   is_solved = current.is_solved()
   if current.best != earlier_best or (is_solved and not was_solved) {
     state.note_solve(earlier_best)
@@ -79,7 +80,7 @@ fn play(edit state: Game) {
 const instructions = "Type each invitation exactly. The editor has secret habits, so experiment on the scratch line and watch what flashes. Then move the caret, delete and split words to slip past the habits, or put them to work."
 
 fn menu(edit state: Game, columns: Int) {
-  is_finished = state.solved_count() == state.puzzles.size
+  is_finished = state.levels.solved_count() == state.levels.puzzles.size
   ui.row(() => {
     gremlin_view.face(if is_finished { :proud } else { :watchful })
     ui.column(width: :fill, () => {
@@ -98,16 +99,16 @@ fn menu(edit state: Game, columns: Int) {
   if state.unreadable_file is some(name) { unreadable_warning(name, columns) }
   unsaved_warning(state)
   ui.panel(
-    "Levels · {state.solved_count()} of {state.puzzles.size} solved",
+    "Levels · {state.levels.solved_count()} of {state.levels.puzzles.size} solved",
     padding: (1, 0),
     // A list forgets how far it has scrolled once it isn't drawn, as in a small window. This one
     // starts afresh for each selection, so it always comes back the same.
-    () => ui.component("{state.selected}", () => {
-      state.selected = ui.list(
+    () => ui.component("{state.levels.selected}", () => {
+      state.levels.selected = ui.list(
         "levels",
-        state.puzzles.size,
-        state.selected,
-        at => level_row(state.puzzles[at], at + 1),
+        state.levels.puzzles.size,
+        state.levels.selected,
+        at => level_row(state.levels.puzzles[at], at + 1),
       )
     }),
   )

@@ -7,6 +7,7 @@ import ./line { Key, Line }
 import ./model
 import ./player { Player }
 import ./scores { LevelId, Score }
+import ./shelf { Shelf }
 
 const down = "\x1b[B"
 const escape = "\x1b"
@@ -27,7 +28,7 @@ fn after_typing(groups: [Str]) -> (Game, Text) {
 test "the menu offers every level, and gives away no rule" {
   (state, screen) = after_typing([""])
   expect screen.contains("0 of 12 solved")
-  for offered in state.puzzles {
+  for offered in state.levels.puzzles {
     expect screen.contains(offered.level.design.title)
     expect not offered.level.design.habits.any(habit => screen.contains(habit.title))
   }
@@ -39,7 +40,7 @@ test "Enter opens the selected level, where q is just a letter" {
 }
 
 test "Enter goes on only once the level is solved, and reveals nothing of the next" {
-  expect after_typing(["\rCoem\r"]).0.selected == 0
+  expect after_typing(["\rCoem\r"]).0.levels.selected == 0
   (_, screen) = after_typing(["\rCoem ot ym paryt!\r"])
   expect screen.contains("2. Waste not") and screen.contains("#1 ???")
 }
@@ -74,7 +75,8 @@ test "no keys and no size of screen break the game" (choices: List<u8>, columns:
     session.advance(200ms)
   }
 
-  expect state.puzzles.map(played => played.level) == Game.new().puzzles.map(fresh => fresh.level)
+  expect state.levels.puzzles.map(played => played.level)
+    == Game.new().levels.puzzles.map(fresh => fresh.level)
 }
 
 // Returns the screen after these keys, and a moment's thought.
@@ -247,7 +249,7 @@ test "until a habit acts, nothing on the screen says which one it is" (
 ) {
   orders = Habit.all.map(habit => copy others.first_items(3) + [habit])
   var players =
-    orders.map(order => Player { state: Game { puzzles: [Puzzle.new(level_with(order))] } })
+    orders.map(order => Player { state: Game { levels: Shelf.new([level_with(order)]) } })
 
   opening: List<Move> = [:command(:leave), :command(:enter), :command(:hint)]
   for move in opening + moves.first_items(20) {
@@ -265,7 +267,7 @@ test "until a habit acts, nothing on the screen says which one it is" (
     // Players who have seen the same corrections have to be looking at the same screen.
     for at, player in players {
       twin = players.find_where(
-        other => other.state.puzzles[0].notes == player.state.puzzles[0].notes
+        other => other.state.levels.puzzles[0].notes == player.state.levels.puzzles[0].notes
       ) else panic("she's her own twin")
       expect frames[at].runs() == frames[twin].runs()
     }
