@@ -1,10 +1,17 @@
-// The whole game: a puzzle for each level, which is kept as the player left it.
+// The whole game: the twelve levels and the surprise parties.
 import ./levels
+import ./parties
+import ./puzzle { Puzzle }
 import ./scores { Score }
 import ./shelf { Shelf }
 
+pub type Series = levels | parties
+
 pub data Game {
   levels: Shelf,
+  parties: Shelf = Shelf.new(parties.all),
+  // The list that's on the screen, or that the puzzle in play came from.
+  series: Series = :levels,
   is_playing: Bool = false,
   // The best scores from this run that haven't reached the file yet.
   unsaved: List<Score> = [],
@@ -16,13 +23,22 @@ pub data Game {
 
 pub fn Game.new(saved: [Score] = []) -> Game {
   claim result.levels.starts_with(levels.all, saved)
+  claim result.parties.starts_with(parties.all, saved)
 
-  Game { levels: Shelf.new(levels.all, saved) }
+  var party_shelf = Shelf.new(parties.all, saved)
+  party_shelf.selected = party_shelf.puzzles.find_where(party => party.best is none) else 0
+  Game { levels: Shelf.new(levels.all, saved), parties: party_shelf }
 }
+
+pub fn Game.shelf(self, series: Series) -> edit Shelf {
+  if series is :parties { @parties } else { @levels }
+}
+
+pub fn Game.current(self) -> edit Puzzle { @shelf(@series).current() }
 
 // Call this when the selected puzzle has just been solved. Its score had been `earlier_best`.
 pub fn Game.note_solve(edit self, earlier_best: Size?) {
-  solved = @levels.current()
+  solved = @current()
   if solved.best is some(keys) and keys != earlier_best {
     scores.add(edit @unsaved, Score { level: scores.id_of(solved.level), keys })
   }
@@ -32,11 +48,8 @@ pub fn Game.note_solve(edit self, earlier_best: Size?) {
 
 pub fn Game.has_failed_to_save(self) -> Bool { not @unsaved.is_empty() and not @is_save_due }
 
-// Goes on to the next level, or after the last one, back to the menu.
+// Goes on to the next level or party, or after the last one, back to its list.
 pub fn Game.advance(edit self) {
-  if @levels.selected + 1 < @levels.puzzles.size {
-    @levels.selected += 1
-  } else {
-    @is_playing = false
-  }
+  edit open = @shelf(@series)
+  if open.selected + 1 < open.puzzles.size { open.selected += 1 } else { @is_playing = false }
 }

@@ -24,7 +24,13 @@ pub fn Player.on_level(number: Int) -> Player {
   Player { state }
 }
 
-pub fn Player.current(self) -> read Puzzle { @state.levels.current() }
+pub fn Player.on_party(number: Int) -> Player {
+  var state = Game { ..Game.new(), series: :parties, is_playing: true }
+  state.parties.selected = number - 1
+  Player { state }
+}
+
+pub fn Player.current(self) -> read Puzzle { @state.current() }
 
 // Returns the screen after these keys.
 pub fn Player.send(edit self, keys: Str) -> ignorable tui.Frame {

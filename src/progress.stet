@@ -13,7 +13,8 @@ pub fn resume(file: ScoreFile?) -> Game {
 
 // Makes one try for each solve, with every score that's still unsaved.
 pub fn save_if_due(edit state: Game, file: ScoreFile?) {
-  claim state.levels == (old state).levels and not state.is_save_due
+  claim state.levels == (old state).levels and state.parties == (old state).parties
+  claim not state.is_save_due
 
   // Only the scores that she has earned are saved, and they count as unsaved until that has worked.
   claim before ScoreFile.save(_, earned) { earned == (old state).unsaved }

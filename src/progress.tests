@@ -6,6 +6,7 @@ import server/scenarios {
 }
 import ./helpers { typed }
 import ./main as program
+import ./parties
 
 const folder = "/state/gremlin"
 const file = "/state/gremlin/scores.json"
@@ -232,5 +233,64 @@ test "a signal in the middle of a save lets it finish" with scenarios {
     expect app.wait_for_exit(5s) is not none and not screen(app).contains("Solved")
     set_disk_fault(:ok)
     expect next_menu().contains("1 of 12 solved")
+  })
+}
+
+fn solution_of_party(number: Int) -> Text { parties.all[number - 1].design.solution }
+
+test "parties' scores outlast a kill, and belong to no other party or level" with scenarios {
+  on_machine(() => {
+    first = start_game()
+    press(first, "s\r{solution_of_party(1)}", "Solved")
+    press(first, escape, "1 of 300")
+    press(first, "{down}{down}\r{solution_of_party(3)}", "Solved")
+    first.signal(:kill)
+
+    second = start_game()
+    expect press(second, "", "0 of 12 solved").contains("Surprise parties: 2 of 300 solved")
+    rows = press(second, "s", "escape menu").lines().filter(row => row.contains("★"))
+    expect rows.map(row => row.words().get(1) else "") == ["1", "3"]
+    expect press(second, "\r", "Surprise party 2").contains("#1 ???")
+    press(second, escape, "escape menu")
+    expect press(second, "⇤\r", "Surprise party 1").contains("#1 Wedger")
+    press(second, escape, "escape menu")
+
+    expect parties.all[100].design.invitation == parties.all[0].design.invitation
+    expect press(second, "{down.repeat(100)}\r", "Surprise party 101").contains("#1 ???")
+  })
+}
+
+test "what was saved before there were parties still counts beside them" with scenarios {
+  on_machine(() => {
+    write_file(
+      file,
+      `{"scores":[{"level":{"invitation":"Come to my party!","habits":["swapper"]},"keys":17},{"level":{"invitation":"Tea with Ada","habits":["husher","shouter"]},"keys":14}],"checksum":1641758770}`,
+    )
+
+    app = start_game()
+    press(app, "s⇥\r{solution_of_party(300)}", "Solved")
+    press(app, "\r", "Surprise parties · 1 of 300 solved")
+    quit(app)
+    menu = next_menu()
+    expect menu.contains("2 of 12 solved") and menu.contains("Surprise parties: 1 of 300 solved")
+  })
+}
+
+test "games that solve parties and a level at the same moment keep every best score"
+    with scenarios {
+  on_machine(() => {
+    scripts = [
+      "s\r{solution_of_party(1)}",
+      "s\rx⌫{solution_of_party(1)}",
+      "s⇥\r{solution_of_party(300)}",
+      "\r{in_17}",
+    ]
+    apps = scripts.map(_ => start_game())
+    for at, app in apps { app.type_text(typed(scripts[at])) }
+    for app in apps { expect not press(app, "", "Solved").contains(warning) }
+
+    later = start_game()
+    expect press(later, "", "1 of 12 solved").contains("Surprise parties: 2 of 300 solved")
+    press(later, "s", "★ solved in {parties.all[0].par()} keys")
   })
 }

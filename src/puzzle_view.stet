@@ -11,7 +11,7 @@ import ./puzzle { Place, Puzzle }
 const muted = Style { dim: true }
 const success = Style { color: :green, bold: true }
 
-pub fn show(edit current: Puzzle, number: Int) {
+pub fn show(edit current: Puzzle, title: Str) {
   // The panel of rules is drawn when the puzzle has a score and never before, and has its habits.
   claim before gremlin_view.rules(order) {
     (old current).best is not none and order == (old current).level.design.habits
@@ -19,7 +19,7 @@ pub fn show(edit current: Puzzle, number: Int) {
 
   claim if (old current).best is not none { gremlin_view.rules called }
 
-  header(current, number)
+  header(current, title)
   pad_panel(edit current, :invitation)
   if not current.is_solved() { pad_panel(edit current, :scratch) }
   if current.revealed_habits() is some(order) { gremlin_view.rules(order) }
@@ -64,12 +64,12 @@ fn remark(current: Puzzle) -> (Mood, Text) {
   (:proud, boasts[(latest.slot + latest.start.seconds()).floor_mod(boasts.size)])
 }
 
-fn header(current: Puzzle, number: Int) {
+fn header(current: Puzzle, title: Str) {
   (mood, speech) = remark(current)
   ui.row(() => {
     gremlin_view.face(mood)
     ui.column(width: :fill, () => {
-      ui.label("{number}. {current.level.design.title}", style: Style { bold: true })
+      ui.label(title, style: Style { bold: true })
       ui.text("“{speech}”", style: if mood is :beaten { success } else { Style { italic: true } })
       if current.shows_hint and current.level.design.hint is none and not current.is_solved() {
         key_list(current.hinted_keys())

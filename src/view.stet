@@ -1,36 +1,38 @@
-// The menu of levels, and the keys that go between it and a puzzle.
+// The menu of levels, the list of parties, and the keys that go between them and a puzzle.
 import extra/term_ui as ui
 import extra/tui { Style }
-import ./game { Game }
-import ./gremlin_view
+import ./game { Game, Series }
+import ./gremlin_view { Mood }
 import ./puzzle { Puzzle }
 import ./puzzle_view
 import ./scores
+import ./shelf { Shelf }
 import ./window
 
-// No key, in a puzzle or in the menu, changes a level, or loses or worsens a score.
-spec fn keeps_levels_and_scores(before: Game, after: Game) -> Bool {
-  after.levels.puzzles.size == before.levels.puzzles.size
-    and every at, was in before.levels.puzzles {
-      after.levels.puzzles[at].level == was.level
-        and if was.best is some(best) {
-          after.levels.puzzles[at].best is some(kept) and kept <= best
-        }
-    }
+// No key, in a puzzle or in a list, changes a level or a party, or loses or worsens a score.
+spec fn keeps_levels_and_scores(before: Shelf, after: Shelf) -> Bool {
+  after.puzzles.size == before.puzzles.size and every at, was in before.puzzles {
+    after.puzzles[at].level == was.level
+      and if was.best is some(best) { after.puzzles[at].best is some(kept) and kept <= best }
+  }
 }
 
-// A puzzle that isn't being played stays as she left it, with its text and its waiting flashes.
-spec fn keeps_idle_puzzles(before: Game, after: Game) -> Bool {
-  every at, was in before.levels.puzzles {
-    if not before.is_playing or at != after.levels.selected { after.levels.puzzles.get(at) == was }
+// A puzzle that isn't being played stays as she left it, with its text and its waiting flashes. So
+// solving one never gives another a score, or the rules that come with it.
+spec fn keeps_idle_puzzles(before: Game, after: Game, series: Series) -> Bool {
+  every at, was in before.shelf(series).puzzles {
+    if not before.is_playing or series != after.series or at != after.shelf(series).selected {
+      after.shelf(series).puzzles.get(at) == was
+    }
   }
 }
 
 // Each new score is due to be saved, no unsaved one is dropped, and none is there unless she got
 // it.
 spec fn tracks_unsaved_scores(before: Game, after: Game) -> Bool {
-  played = after.levels.puzzles[after.levels.selected]
-  if before.levels.puzzles.get(after.levels.selected) is some(was) and was.best == played.best {
+  played = after.current()
+  if before.shelf(after.series).puzzles.get(after.shelf(after.series).selected) is some(was)
+      and was.best == played.best {
     after.unsaved == before.unsaved
   } else {
     played.best is some(keys) and after.is_save_due and {
@@ -45,7 +47,11 @@ spec fn tracks_unsaved_scores(before: Game, after: Game) -> Bool {
 // This runs again after every key or timer, so change the state only inside a handler, such as
 // `if ui.is_pressed(…)` or `if ui.every(…)`.
 pub fn show(edit state: Game, columns: Int, rows: Int) {
-  claim keeps_levels_and_scores(old state, state) and keeps_idle_puzzles(old state, state)
+  claim every series: Series {
+    keeps_levels_and_scores((old state).shelf(series), state.shelf(series))
+      and keeps_idle_puzzles(old state, state, series)
+  }
+
   claim tracks_unsaved_scores(old state, state)
 
   // The puzzle in play can't be swapped for a fresh one, and only its own keys can take text away.
@@ -58,66 +64,95 @@ pub fn show(edit state: Game, columns: Int, rows: Int) {
   claim if columns >= 80 and rows >= 23 { window.ask_for_room never called }
 
   if not window.is_large_enough(columns, rows) { return window.ask_for_room(columns, rows) }
-  if state.is_playing { play(edit state) } else { menu(edit state, columns) }
+  if state.is_playing {
+    play(edit state)
+  } else if state.series is :parties {
+    party_list(edit state, columns)
+  } else {
+    menu(edit state, columns)
+  }
+
   ui.key_help()
 }
 
 fn play(edit state: Game) {
-  if state.levels.current().is_solved() and ui.is_pressed(:enter, help: "next") { state.advance() }
+  if state.current().is_solved() and ui.is_pressed(:enter, help: "next") { state.advance() }
 
-  edit current = state.levels.current()
+  // A party's title has its number already.
+  prefix = if state.series is :parties { "" } else { "{state.levels.selected + 1}. " }
+  edit current = state.current()
   (was_solved, earlier_best) = (current.is_solved(), current.best)
-  puzzle_view.show(edit current, state.levels.selected + 1)
+  puzzle_view.show(edit current, "{prefix}{current.level.design.title}")
   is_solved = current.is_solved()
   if current.best != earlier_best or (is_solved and not was_solved) {
     state.note_solve(earlier_best)
   }
 
   if is_solved { unsaved_warning(state) }
-  if ui.is_pressed(:escape, help: "levels") { state.is_playing = false }
+  if ui.is_pressed(:escape, help: state.series.name) { state.is_playing = false }
 }
 
 const instructions = "Type each invitation exactly. The editor has secret habits, so experiment on the scratch line and watch what flashes. Then move the caret, delete and split words to slip past the habits, or put them to work."
 
 fn menu(edit state: Game, columns: Int) {
-  is_finished = state.levels.solved_count() == state.levels.puzzles.size
-  ui.row(() => {
-    gremlin_view.face(if is_finished { :proud } else { :watchful })
-    ui.column(width: :fill, () => {
-      ui.label("The Helpful Gremlin", style: Style { bold: true })
-      speech = if is_finished {
-        "Every invitation sent, and I'm on the list! See you at the party."
-      } else {
-        "You look like you're planning a party. Let me help!"
-      }
+  (mood, speech) = if state.levels.solved_count() == state.levels.puzzles.size {
+    (Mood.proud, "Every invitation sent, and I'm on the list! See you at the party.")
+  } else {
+    (Mood.watchful, "You look like you're planning a party. Let me help!")
+  }
 
-      ui.text("“{speech}”", style: Style { italic: true })
-    })
-  })
-
+  banner(mood, speech, "Surprise parties: {tally(state.parties)}")
   ui.column(padding: (2, 1), () => ui.text(instructions))
-  if state.unreadable_file is some(name) { unreadable_warning(name, columns) }
-  unsaved_warning(state)
-  ui.panel(
-    "Levels · {state.levels.solved_count()} of {state.levels.puzzles.size} solved",
-    padding: (1, 0),
-    // A list forgets how far it has scrolled once it isn't drawn, as in a small window. This one
-    // starts afresh for each selection, so it always comes back the same.
-    () => ui.component("{state.levels.selected}", () => {
-      state.levels.selected = ui.list(
-        "levels",
-        state.levels.puzzles.size,
-        state.levels.selected,
-        at => level_row(state.levels.puzzles[at], at + 1),
-      )
-    }),
-  )
-
+  warnings(state, columns)
+  shelf_panel(edit state.levels, "Levels", level_row)
   if ui.is_pressed(:enter, help: "play") { state.is_playing = true }
+  if ui.is_pressed(:char('s'), help: "surprise parties") { state.series = :parties }
   if ui.is_pressed(:char('q'), help: "quit") { ui.quit() }
 }
 
+fn party_list(edit state: Game, columns: Int) {
+  banner(:watchful, "Pick a party, any party. I'll be there.", "")
+  warnings(state, columns)
+  shelf_panel(edit state.parties, "Surprise parties", party_row)
+  if ui.is_pressed(:enter, help: "play") { state.is_playing = true }
+  if ui.is_pressed(:escape, help: "menu") { state.series = :levels }
+  if ui.is_pressed(:char('q'), help: "quit") { ui.quit() }
+}
+
+// The three lines fit beside the face. At 80 by 23, one more would push the last level out of
+// sight.
+fn banner(mood: Mood, speech: Str, last_line: Str) {
+  ui.row(() => {
+    gremlin_view.face(mood)
+    ui.column(width: :fill, () => {
+      ui.label("The Helpful Gremlin", style: Style { bold: true })
+      ui.text("“{speech}”", style: Style { italic: true })
+      ui.label(last_line, style: Style { color: :cyan })
+    })
+  })
+}
+
+fn tally(shown: Shelf) -> Text { "{shown.solved_count()} of {shown.puzzles.size} solved" }
+
+fn shelf_panel(edit shown: Shelf, title: Str, row: fn(Puzzle, Int)) {
+  ui.panel(
+    "{title} · {tally(shown)}",
+    padding: (1, 0),
+    // A list forgets how far it has scrolled once it isn't drawn, as in a small window. This one
+    // starts afresh for each selection, so it always comes back the same.
+    () => ui.component("{shown.selected}", () => {
+      shown.selected =
+        ui.list(title, shown.puzzles.size, shown.selected, at => row(shown.puzzles[at], at + 1))
+    }),
+  )
+}
+
 const warning = Style { color: :yellow, bold: true }
+
+fn warnings(state: Game, columns: Int) {
+  if state.unreadable_file is some(name) { unreadable_warning(name, columns) }
+  unsaved_warning(state)
+}
 
 fn unsaved_warning(state: Game) {
   if state.has_failed_to_save() { ui.label("Progress isn't being saved.", warning) }
@@ -139,16 +174,27 @@ fn unreadable_warning(name: Str, columns: Int) {
 }
 
 fn level_row(shown: Puzzle, number: Int) {
-  (design, par) = (shown.level.design, shown.level.par())
   ui.row(gap: 2, () => {
     ui.label("{number}", align: :right, width: :fixed(2))
-    ui.label(design.title, width: :fixed(18))
-    ui.label(design.habits.size.with_noun("habit", "habits"), width: :fixed(9))
-    if shown.best is some(best) {
-      ui.label(
-        "{if best <= par { "★" } else { "✓" }} solved in {best} keys, par {par}",
-        style: Style { color: :green },
-      )
-    }
+    ui.label(shown.level.design.title, width: :fixed(18))
+    habits_and_score(shown)
   })
+}
+
+fn party_row(shown: Puzzle, number: Int) {
+  ui.row(gap: 2, () => {
+    ui.label("{number}", align: :right, width: :fixed(3))
+    habits_and_score(shown)
+  })
+}
+
+fn habits_and_score(shown: Puzzle) {
+  par = shown.level.par()
+  ui.label(shown.level.design.habits.size.with_noun("habit", "habits"), width: :fixed(9))
+  if shown.best is some(best) {
+    ui.label(
+      "{if best <= par { "★" } else { "✓" }} solved in {best} keys, par {par}",
+      style: Style { color: :green },
+    )
+  }
 }

@@ -5,6 +5,7 @@ import ./level { Level }
 import ./levels
 import ./line { Key, Line }
 import ./model
+import ./parties
 import ./player { Player }
 import ./scores { LevelId, Score }
 import ./shelf { Shelf }
@@ -59,7 +60,7 @@ test "no keys and no size of screen break the game" (choices: List<u8>, columns:
   (least_columns, least_rows) = each((0, 0), (80, 23))
   size = (least_columns + columns % 100, least_rows + rows % 30)
   var state = Game.new(), session = ui.Session.new(size)
-  phrases = ["Coem ot ym paryt!", "ab ", "rri", "\x1b[D", "\x1b[H", "\x7f", down]
+  phrases = ["Coem ot ym paryt!", "ab ", "rri", "\x1b[D", "\x1b[H", "\x7f", down, "s", "29"]
   for choice in choices.first_items(40) {
     _ = session.render((edit provider) => with ui.View = edit provider {
       show(edit state, size.0, size.1)
@@ -77,6 +78,7 @@ test "no keys and no size of screen break the game" (choices: List<u8>, columns:
 
   expect state.levels.puzzles.map(played => played.level)
     == Game.new().levels.puzzles.map(fresh => fresh.level)
+  expect state.parties.puzzles.map(played => played.level) == parties.all
 }
 
 // Returns the screen after these keys, and a moment's thought.
@@ -465,4 +467,136 @@ test "the list's own keys and the mouse choose a level" {
   ] {
     expect ui.highlighted_text(player.send(keys)).contains(title)
   }
+}
+
+// The words of the selected row in a list.
+fn selected_row(frame: tui.Frame) -> Text { ui.highlighted_text(frame).words().list().join(" ") }
+
+fn score_for(solved: Level) -> Score { Score { level: scores.id_of(solved), keys: solved.par() } }
+
+fn solution_bytes(solved: Level) -> Text { solved.solution.map(key => key_bytes(key)).join("") }
+
+test "s opens the list of parties, where Enter plays, Esc goes back and q quits" {
+  var player = Player { state: Game.new() }
+  menu_text = player.send("").text()
+  expect menu_text.contains("0 of 12 solved")
+    and menu_text.contains("Surprise parties: 0 of 300 solved")
+  expect selected_row(player.send("s")) == "1 2 habits"
+  for row in ["2 3 habits", "3 4 habits", "4 2 habits"] {
+    expect selected_row(player.send(down)) == row
+  }
+
+  screen = player.send("\r").text()
+  expect screen.lines()[0].ends_with("|   Surprise party 4") and screen.contains("#1 ??? #2 ???")
+  expect selected_row(player.send(escape)) == "4 2 habits"
+  expect player.send(escape).text() == menu_text
+  expect selected_row(player.send("s")) == "4 2 habits" and not player.session.has_quit()
+  player.send("q")
+  expect player.session.has_quit()
+}
+
+test "the list first opens at the lowest unsolved party, or at 1 if there's none" {
+  (solved_count, row) = each((0, "1 2"), (1, "2 3"), (40, "41 3"), (299, "300 4"), (300, "1 2"))
+  saved = parties.all[..solved_count].map(party => score_for(party)) + [score_for(parties.all[99])]
+  var player = Player { state: Game.new(saved) }
+  expect player.send("").text().contains("Levels · 0 of 12 solved")
+  expect selected_row(player.send("s")).starts_with("{row} habits")
+}
+
+test "Enter goes on from a solved party to the next number, or to the list after 300" {
+  var player = Player { state: Game.new([score_for(parties.all[298])]) }
+  player.send("s\x1b[F\x1b[A\x1b[A\r")
+  expect player.send("\r").text().contains("Surprise party 298")
+  expect player.send("{solution_bytes(parties.all[297])}\r").text().contains("Surprise party 299")
+  expect player.send("{solution_bytes(parties.all[298])}\r").text().contains("Surprise party 300")
+  frame = player.send("{solution_bytes(parties.all[299])}\r")
+  expect selected_row(frame).starts_with("300 4 habits ★") and frame.text().contains("3 of 300")
+}
+
+test "solving a level or a party scores no other, and shows no other's rules" {
+  (series, number) = (each(Series.all), each(1, 12))
+  var player = if series is :parties { Player.on_party(number) } else { Player.on_level(number) }
+  solved = copy player.current().level
+  expect_rules(player.send(solution_bytes(solved)), solved.design.habits)
+
+  // The same has to hold at the next start.
+  expect player.state.unsaved == [score_for(solved)]
+  for state in [player.state, Game.new(player.state.unsaved)] {
+    for other in state.levels.puzzles + state.parties.puzzles {
+      expect (other.revealed_habits() is not none) == (other.level == solved)
+    }
+  }
+}
+
+test "every party resists typing it straight or backwards, and its solution earns a star" {
+  number = each(1..=300)
+  var player = Player.on_party(number)
+  party = parties.all[number - 1]
+  invitation = party.design.invitation
+  backwards = invitation.char_list().reversed().map(char => "{char}⇤").join("")
+
+  // A solve at any point would have left a score, and the rules with it.
+  expect_rules(player.send("{invitation}\x15{typed(backwards)}\x15"), [])
+  expect player.current().best is none
+  expect_rules(player.send(solution_bytes(party)), party.design.habits)
+  expect selected_row(player.send(escape))
+    == "{number} {party.design.habits.size} habits ★ solved in {party.par()} keys, par {party.par()}"
+}
+
+// What a newcomer would send for each key that the hint names, going only by the screen.
+fn keys_in_hint(frame: tui.Frame) -> List<Text> {
+  rows = frame.text().lines()
+  end = rows.find_where(row => row.contains("Habits, in order") or row.starts_with("╭"))
+    else panic("nothing is below the hint")
+  rows[2..end].flat_map(row => row[13..].words().map(word => match word {
+    "Space" => " "
+    "Left" => typed("←")
+    "Right" => typed("→")
+    "Home" => typed("⇤")
+    "End" => typed("⇥")
+    "Backspace" => typed("⌫")
+    "Delete" => typed("⌦")
+    else => "{word}"
+  }))
+}
+
+test "at 80 by 23 every party's hint has half of its keys, and all of them once it's solved" {
+  var player = Player.on_party(each(1..=300))
+  party = copy player.current().level
+  player.resize(80, 23)
+  half = player.send("\x07")
+  expect keys_in_hint(half) == party.solution[..party.par() / 2].map(key => key_bytes(key))
+  expect half.text().count("???") == party.design.habits.size
+  expect_rules(half, [])
+
+  whole = player.send("\x07{solution_bytes(party)}\x15\x07")
+  expect keys_in_hint(whole).size == party.par()
+  expect whole.text().contains("Type: {party.design.invitation} ")
+  expect_rules(whole, party.design.habits)
+  expect player.send(keys_in_hint(whole).join("")).text().contains("That's par.")
+
+  player.send("\x15")
+  expect rows_above_notebook(whole) == rows_above_notebook(player.resize(80, 100))
+}
+
+test "the list of parties has the menu's warnings, even at 80 by 23" {
+  var player = Player.on_party(300)
+  player.resize(80, 23)
+  player.send(solution_bytes(parties.all[299]))
+
+  // This is how main leaves the game when it can't save.
+  player.state.is_save_due = false
+  name = "{"/folder".repeat(88)}/gremlin/scores.json"
+  player.state.unreadable_file = name
+  expect player.send("").text().contains("Progress isn't being saved")
+  frame = player.send(escape)
+  expect frame.text().contains("Progress isn't being saved") and frame.text().contains("q quit")
+  expect frame.text().replace("\n", "").contains(name) and selected_row(frame).starts_with("300 ")
+}
+
+test "the menu has room for both counts and all twelve levels, even once they're solved" {
+  var player = Player { state: Game.new(levels.all.map(solved => score_for(solved))) }
+  screen = player.resize(80, 23).text()
+  expect screen.contains("12 of 12 solved") and screen.contains("See you at the party.”")
+  expect screen.contains("Surprise parties: 0 of 300 solved") and screen.count("★") == 12
 }
