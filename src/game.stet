@@ -13,6 +13,8 @@ pub data Game {
   // The list that's on the screen, or that the puzzle in play came from.
   series: Series = :levels,
   is_playing: Bool = false,
+  // The number that she's typing in the list of parties, or 0 if she hasn't begun one.
+  typed_number: Size = 0,
   // The best scores from this run that haven't reached the file yet.
   unsaved: List<Score> = [],
   // A level has just been solved, and main hasn't yet tried to save.
@@ -35,6 +37,13 @@ pub fn Game.shelf(self, series: Series) -> edit Shelf {
 }
 
 pub fn Game.current(self) -> edit Puzzle { @shelf(@series).current() }
+
+// Selects the party whose number she has typed so far.
+pub fn Game.type_digit(edit self, digit: Size) {
+  longer = @typed_number * 10 + digit
+  @typed_number = if longer <= @parties.puzzles.size { longer } else { digit }
+  if @typed_number > 0 { @parties.selected = @typed_number - 1 }
+}
 
 // Call this when the selected puzzle has just been solved. Its score had been `earlier_best`.
 pub fn Game.note_solve(edit self, earlier_best: Size?) {

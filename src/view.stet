@@ -111,9 +111,23 @@ fn menu(edit state: Game, columns: Int) {
 }
 
 fn party_list(edit state: Game, columns: Int) {
-  banner(:watchful, "Pick a party, any party. I'll be there.", "")
+  ui.intercept_keys(event => {
+    if event is :key(:char(char), :plain | :shift) and char.to_digit(10) is some(digit) {
+      state.type_digit(digit)
+      return true
+    }
+
+    state.typed_number = 0
+    false
+  })
+
+  banner(:watchful, "Pick a party, any party. I'll be there.", "Type a number to jump to it.")
   warnings(state, columns)
+  was_selected = state.parties.selected
   shelf_panel(edit state.parties, "Surprise parties", party_row)
+
+  // The mouse can choose a party too, and isn't intercepted.
+  if state.parties.selected != was_selected { state.typed_number = 0 }
   if ui.is_pressed(:enter, help: "play") { state.is_playing = true }
   if ui.is_pressed(:escape, help: "menu") { state.series = :levels }
   if ui.is_pressed(:char('q'), help: "quit") { ui.quit() }

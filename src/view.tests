@@ -600,3 +600,66 @@ test "the menu has room for both counts and all twelve levels, even once they're
   expect screen.contains("12 of 12 solved") and screen.contains("See you at the party.”")
   expect screen.contains("Surprise parties: 0 of 300 solved") and screen.count("★") == 12
 }
+
+// The party that's selected after each of these keys, in a list that has just been opened.
+fn selections(presses: [Str]) -> List<Int> {
+  var player = Player { state: Game.new() }, numbers = List<Int>()
+  player.send("s")
+  for keys in presses {
+    number = selected_row(player.send(keys)).cut(' ').0.to_int() else panic("none is selected")
+    numbers.push(number)
+  }
+
+  numbers
+}
+
+test "digits jump to a party's number" {
+  expect selections(["300", "\x1b[A", "3", "0", "1", down, "0", "0", "7"])
+    == [300, 299, 3, 30, 1, 2, 2, 2, 7]
+  for number in 1..=300 { expect selections(["{number}"]) == [number] }
+}
+
+test "a 0 that would pass 300 is the leading 0 of a new number" {
+  expect selections(["31", "0", "0", "5", "2", "9", "9", "1"]) == [31, 31, 31, 5, 52, 9, 99, 1]
+}
+
+test "any other key ends the number, even one that does nothing" {
+  other =
+    each("x", " ", "\t", "\x7f", "\x0c", "\x1b[D", "\x1b[F", "\x1b5", "é", "\x1b[200~5\x1b[201~")
+  expect selections(["4", other, "2"])[2] == 2
+  expect selections(["4{other}2"]) == [2]
+}
+
+test "choosing a party with the mouse ends the number" {
+  expect selections(["4", "\x1b[<0;10;7M\x1b[<0;10;7m", "2"]) == [4, 3, 2]
+}
+
+test "a number waits while the window is too small" {
+  var player = Player { state: Game.new() }
+  player.send("s4")
+  player.resize(80, 7)
+  player.send("1x")
+  player.resize(80, 24)
+  screen = player.send("2\r").text()
+  expect screen.contains("Surprise party 42") and screen.contains("#1 ??? #2 ??? #3 ??? #4 ???")
+}
+
+test "a number doesn't outlast a visit to a party or to the menu" {
+  var player = Player { state: Game.new() }
+  for keys in each(["s1\r", escape], ["s1{escape}", "s"]) { player.send(keys) }
+  expect selected_row(player.send("2")) == "2 3 habits"
+}
+
+test "a level and a party are each as she left them, and so is the menu" {
+  var player = Player.on_level(1)
+  level_screen = player.send("Come \tab ").runs()
+  player.send(escape)
+  party_screen = player.send("s5\r9").runs()
+  player.send(escape)
+  expect selected_row(player.send(escape)).starts_with("1 A finishing touch")
+  expect player.send("\r").runs() == level_screen
+  player.send(escape)
+  expect player.send("s\r").runs() == party_screen
+  expect player.send("").text().contains("Surprise party 5")
+    and player.send("").text().contains("> 9 ")
+}
