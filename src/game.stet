@@ -38,6 +38,11 @@ pub fn Game.shelf(self, series: Series) -> edit Shelf {
 
 pub fn Game.current(self) -> edit Puzzle { @shelf(@series).current() }
 
+pub fn Game.open_party(edit self, number: parties.Number) {
+  @parties.selected = number - 1
+  (@series, @is_playing) = (:parties, true)
+}
+
 // Selects the party whose number she has typed so far.
 pub fn Game.type_digit(edit self, digit: Size) {
   longer = @typed_number * 10 + digit

@@ -8,6 +8,7 @@ import terminal
 import extra/term_ui as ui
 import ./game { Game }
 import ./gremlin_view
+import ./parties
 import ./progress
 import ./puzzle
 import ./puzzle_view
@@ -29,7 +30,11 @@ claim never uses files except [ScoreFile.load, ScoreFile.save]
 claim never uses ScoreFile.save except [progress.save_if_due]
 
 // Type a party invitation, in spite of the editor's secret corrections.
-data Options is cli.Cli {}
+data Options {
+  party: parties.Number?,  // open this surprise party, from 1 to 300
+}
+
+Options is cli.Cli { party as "--party NUMBER" }
 
 // How long the program has to finish after a signal such as SIGTERM.
 const time_to_stop = 5s
@@ -53,9 +58,10 @@ fn run_on_screen(edit app: Game, file: ScoreFile?) -> ui.Ending {
 }
 
 fn main() -> u8 {
-  _ = cli.read<Options>("gremlin") catch e { return cli.report(e) }
+  options = cli.read<Options>("gremlin") catch e { return cli.report(e) }
   file = ScoreFile.locate()
   var app = progress.resume(file)
+  if options.party is some(number) { app.open_party(number) }
   ending = run_on_screen(edit app, file) catch e {
     return io.report(1, "gremlin: can't use the terminal: {e}")
   }

@@ -2,6 +2,8 @@
 import ./habits { Habit }
 import ./level { Design, Level }
 
+pub type Number = Int where 1 <= it <= 300, "has to be a whole number from 1 to 300"
+
 // Each line has a party's number, invitation, solution and habits in order. Players swap these
 // numbers, so a line must never change. That's why planner/ found them once, and the game doesn't.
 const list: Str = embed "parties.txt"

@@ -25,8 +25,8 @@ pub fn Player.on_level(number: Int) -> Player {
 }
 
 pub fn Player.on_party(number: Int) -> Player {
-  var state = Game { ..Game.new(), series: :parties, is_playing: true }
-  state.parties.selected = number - 1
+  var state = Game.new()
+  state.open_party(number)
   Player { state }
 }
 
