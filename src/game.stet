@@ -36,7 +36,7 @@ pub fn Game.shelf(self, series: Series) -> edit Shelf {
   if series is :parties { @parties } else { @levels }
 }
 
-pub fn Game.current(self) -> edit Puzzle { @shelf(@series).current() }
+pub fn Game.current(self) -> edit Frozen<Puzzle> { @shelf(@series).current() }
 
 pub fn Game.open_party(edit self, number: parties.Number) {
   @parties.selected = number - 1

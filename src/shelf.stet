@@ -3,8 +3,9 @@ import ./level { Level }
 import ./puzzle { Puzzle }
 import ./scores { Score }
 
-// `selected` is the puzzle that's being played, or else the one that the list points at.
-pub data Shelf { puzzles: List<Puzzle>, selected: Size = 0 } where selected < puzzles.size
+// `selected` is the puzzle that's being played, or else the one that the list points at. The screen
+// copies the whole game at each key, so the puzzles are frozen, and only the one in play is copied.
+pub data Shelf { puzzles: List<Frozen<Puzzle>>, selected: Size = 0 } where selected < puzzles.size
 
 // Each level starts with a score, and so with its rules shown, just when one was saved for it.
 pub spec fn Shelf.starts_with(self, offered: [Level], saved: [Score]) -> Bool {
@@ -18,11 +19,13 @@ pub fn Shelf.new(offered: [Level], saved: [Score] = []) -> Shelf {
   claim result.starts_with(offered, saved)
 
   Shelf {
-    puzzles: offered.map(level => Puzzle.new(level, scores.best_for(saved, scores.id_of(level)))),
+    puzzles: offered.map(
+      level => Frozen.of(Puzzle.new(level, scores.best_for(saved, scores.id_of(level))))
+    ),
   }
 }
 
-pub fn Shelf.current(self) -> edit Puzzle { @puzzles[@selected] }
+pub fn Shelf.current(self) -> edit Frozen<Puzzle> { @puzzles[@selected] }
 
 pub fn Shelf.solved_count(self) -> Size {
   @puzzles.count(each_puzzle => each_puzzle.best is not none)

@@ -82,7 +82,8 @@ fn play(edit state: Game) {
   prefix = if state.series is :parties { "" } else { "{state.levels.selected + 1}. " }
   edit current = state.current()
   (was_solved, earlier_best) = (current.is_solved(), current.best)
-  puzzle_view.show(edit current, "{prefix}{current.level.design.title}")
+  title = "{prefix}{current.level.design.title}"
+  current.edit_value(played => puzzle_view.show(edit played, title))
   is_solved = current.is_solved()
   if current.best != earlier_best or (is_solved and not was_solved) {
     state.note_solve(earlier_best)
