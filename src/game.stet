@@ -9,7 +9,7 @@ pub type Series = levels | parties
 
 pub data Game {
   levels: Shelf,
-  parties: Shelf = Shelf.new(parties.all),
+  parties: Shelf,
   // The list that's on the screen, or that the puzzle in play came from.
   series: Series = :levels,
   is_playing: Bool = false,
@@ -25,9 +25,9 @@ pub data Game {
 
 pub fn Game.new(saved: [Score] = []) -> Game {
   claim result.levels.starts_with(levels.all, saved)
-  claim result.parties.starts_with(parties.all, saved)
+  claim result.parties.starts_with(parties.all(), saved)
 
-  var party_shelf = Shelf.new(parties.all, saved)
+  var party_shelf = Shelf.new(parties.all(), saved)
   party_shelf.selected = party_shelf.puzzles.find_where(party => party.best is none) else 0
   Game { levels: Shelf.new(levels.all, saved), parties: party_shelf }
 }

@@ -6,6 +6,8 @@ import ./line { Key, Line }
 import ./model
 import ./scores
 
+const offered = all()
+
 // How many keys it took until the line first matched, and the slots of the habits that acted.
 data Trial { solved_after: Size? = none, woken: Set<Size> = Set() }
 
@@ -24,8 +26,8 @@ fn trial(party: Level, presses: [Key]) -> Trial {
 }
 
 test "there are 300, in order, with two, three and four different habits in turn" {
-  expect all.size == 300
-  for at, party in all {
+  expect offered.size == 300
+  for at, party in offered {
     expect party.design.title == "Surprise party {at + 1}"
     expect party.design.habits.size == [2, 3, 4][at % 3]
     expect Set.of(party.design.habits).size == party.design.habits.size
@@ -34,14 +36,14 @@ test "there are 300, in order, with two, three and four different habits in turn
 
 test "each habit is in at least 20, and no greeting depends on one" {
   for habit in Habit.all {
-    expect all.count(party => party.design.habits.has(habit)) >= 20
+    expect offered.count(party => party.design.habits.has(habit)) >= 20
   }
 
-  expect all.all(party => party.design.greeting == all[0].design.greeting)
+  expect offered.all(party => party.design.greeting == offered[0].design.greeting)
 }
 
 test "the invitations are short and varied, and aren't those of the levels" {
-  invitations = all.map(party => party.design.invitation)
+  invitations = offered.map(party => party.design.invitation)
   expect Set.of(invitations).size >= 60
   for at, invitation in invitations {
     expect 10 <= invitation.size <= 24
@@ -51,13 +53,13 @@ test "the invitations are short and varied, and aren't those of the levels" {
 }
 
 test "no two have the same invitation and set of habits, and none shares a score" {
-  ids = all.map(party => scores.id_of(party))
+  ids = offered.map(party => scores.id_of(party))
   expect Set.of(ids.map(id => (id.invitation, id.habits.sorted()))).size == 300
   expect Set.of(ids + levels.all.map(other => scores.id_of(other))).size == 312
 }
 
 test "each solution takes exactly par, and needs every one of its keys" {
-  for party in all {
+  for party in offered {
     solution = party.solution
     expect trial(party, solution).solved_after == party.par()
     expect party.par() <= 2 * party.design.invitation.size
@@ -68,7 +70,7 @@ test "each solution takes exactly par, and needs every one of its keys" {
 }
 
 test "none is solved by typing it straight or backwards, and none has an idle habit" {
-  for party in all {
+  for party in offered {
     straight = keys(party.design.invitation)
     backwards = straight.reversed().flat_map(key => [key, Key.home])
     expect trial(party, straight).solved_after is none
@@ -80,7 +82,7 @@ test "none is solved by typing it straight or backwards, and none has an idle ha
 
 // If this fails, put the party back as it was. Friends who compare numbers rely on it.
 test "each number means the invitation, habits, order and par that it always has" {
-  rows = all.map(party => {
+  rows = offered.map(party => {
     order = party.design.habits.map(habit => habit.name).join(" ")
     "{party.design.title}: {party.design.invitation}, {order}, par {party.par()}\n"
   })

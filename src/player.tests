@@ -15,7 +15,7 @@ pub data Player {
 
 // She's playing a game that has only this level.
 pub fn Player.new(played: Level) -> Player {
-  Player { state: Game { levels: Shelf.new([played]), is_playing: true } }
+  Player { state: Game { ..Game.new(), levels: Shelf.new([played]), is_playing: true } }
 }
 
 pub fn Player.on_level(number: Int) -> Player {

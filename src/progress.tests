@@ -236,7 +236,9 @@ test "a signal in the middle of a save lets it finish" with scenarios {
   })
 }
 
-fn solution_of_party(number: Int) -> Text { parties.all[number - 1].design.solution }
+const all_parties = parties.all()
+
+fn solution_of_party(number: Int) -> Text { all_parties[number - 1].design.solution }
 
 test "parties' scores outlast a kill, and belong to no other party or level" with scenarios {
   on_machine(() => {
@@ -255,7 +257,7 @@ test "parties' scores outlast a kill, and belong to no other party or level" wit
     expect press(second, "⇤\r", "Surprise party 1").contains("#1 Wedger")
     press(second, escape, "escape menu")
 
-    expect parties.all[100].design.invitation == parties.all[0].design.invitation
+    expect all_parties[100].design.invitation == all_parties[0].design.invitation
     expect press(second, "{down.repeat(100)}\r", "Surprise party 101").contains("#1 ???")
   })
 }
@@ -291,7 +293,7 @@ test "games that solve parties and a level at the same moment keep every best sc
 
     later = start_game()
     expect press(later, "", "1 of 12 solved").contains("Surprise parties: 2 of 300 solved")
-    press(later, "s", "★ solved in {parties.all[0].par()} keys")
+    press(later, "s", "★ solved in {all_parties[0].par()} keys")
   })
 }
 

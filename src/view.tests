@@ -13,6 +13,8 @@ import ./shelf { Shelf }
 const down = "\x1b[B"
 const escape = "\x1b"
 
+const all_parties = parties.all()
+
 // The game and its screen after these groups of keys.
 fn after_typing(groups: [Str]) -> (Game, Text) {
   var state = Game.new(), session = ui.Session.new((80, 24)), screen = ""
@@ -78,7 +80,7 @@ test "no keys and no size of screen break the game" (choices: List<u8>, columns:
 
   expect state.levels.puzzles.map(played => played.level)
     == Game.new().levels.puzzles.map(fresh => fresh.level)
-  expect state.parties.puzzles.map(played => played.level) == parties.all
+  expect state.parties.puzzles.map(played => played.level) == all_parties
 }
 
 // Returns the screen after these keys, and a moment's thought.
@@ -250,8 +252,9 @@ test "until a habit acts, nothing on the screen says which one it is" (
   moves: List<Move>,
 ) {
   orders = Habit.all.map(habit => copy others.first_items(3) + [habit])
-  var players =
-    orders.map(order => Player { state: Game { levels: Shelf.new([level_with(order)]) } })
+  var players = orders.map(order => Player {
+    state: Game { ..Game.new(), levels: Shelf.new([level_with(order)]) },
+  })
 
   opening: List<Move> = [:command(:leave), :command(:enter), :command(:hint)]
   for move in opening + moves.first_items(20) {
@@ -497,19 +500,19 @@ test "s opens the list of parties, where Enter plays, Esc goes back and q quits"
 
 test "the list first opens at the lowest unsolved party, or at 1 if there's none" {
   (solved_count, row) = each((0, "1 2"), (1, "2 3"), (40, "41 3"), (299, "300 4"), (300, "1 2"))
-  saved = parties.all[..solved_count].map(party => score_for(party)) + [score_for(parties.all[99])]
+  saved = all_parties[..solved_count].map(party => score_for(party)) + [score_for(all_parties[99])]
   var player = Player { state: Game.new(saved) }
   expect player.send("").text().contains("Levels · 0 of 12 solved")
   expect selected_row(player.send("s")).starts_with("{row} habits")
 }
 
 test "Enter goes on from a solved party to the next number, or to the list after 300" {
-  var player = Player { state: Game.new([score_for(parties.all[298])]) }
+  var player = Player { state: Game.new([score_for(all_parties[298])]) }
   player.send("s\x1b[F\x1b[A\x1b[A\r")
   expect player.send("\r").text().contains("Surprise party 298")
-  expect player.send("{solution_bytes(parties.all[297])}\r").text().contains("Surprise party 299")
-  expect player.send("{solution_bytes(parties.all[298])}\r").text().contains("Surprise party 300")
-  frame = player.send("{solution_bytes(parties.all[299])}\r")
+  expect player.send("{solution_bytes(all_parties[297])}\r").text().contains("Surprise party 299")
+  expect player.send("{solution_bytes(all_parties[298])}\r").text().contains("Surprise party 300")
+  frame = player.send("{solution_bytes(all_parties[299])}\r")
   expect selected_row(frame).starts_with("300 4 habits ★") and frame.text().contains("3 of 300")
 }
 
@@ -531,7 +534,7 @@ test "solving a level or a party scores no other, and shows no other's rules" {
 test "every party resists typing it straight or backwards, and its solution earns a star" {
   number = each(1..=300)
   var player = Player.on_party(number)
-  party = parties.all[number - 1]
+  party = all_parties[number - 1]
   invitation = party.design.invitation
   backwards = invitation.char_list().reversed().map(char => "{char}⇤").join("")
 
@@ -582,7 +585,7 @@ test "at 80 by 23 every party's hint has half of its keys, and all of them once 
 test "the list of parties has the menu's warnings, even at 80 by 23" {
   var player = Player.on_party(300)
   player.resize(80, 23)
-  player.send(solution_bytes(parties.all[299]))
+  player.send(solution_bytes(all_parties[299]))
 
   // This is how main leaves the game when it can't save.
   player.state.is_save_due = false
