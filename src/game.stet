@@ -27,6 +27,14 @@ pub fn Game.new(saved: [Score] = []) -> Game {
   claim result.levels.starts_with(levels.all, saved)
   claim result.parties.starts_with(parties.all(), saved)
 
+  // The list of parties opens at the lowest unsolved one, or at the first if there's none.
+  claim if result.parties.current().best is none {
+    every party in result.parties.puzzles[..result.parties.selected] { party.best is not none }
+  } else {
+    result.parties.selected == 0
+      and every party in result.parties.puzzles { party.best is not none }
+  }
+
   var party_shelf = Shelf.new(parties.all(), saved)
   party_shelf.selected = party_shelf.puzzles.find_where(party => party.best is none) else 0
   Game { levels: Shelf.new(levels.all, saved), parties: party_shelf }

@@ -136,6 +136,9 @@ pub fn Puzzle.press(edit self, key: Key) {
     @pad(@focus).flashes_after(before, stroke, response.corrections)
   }
 
+  // What the notebook gains is put down to the line that she typed on.
+  claim every note in @notes { (old @notes).has(note) or note.place == @focus }
+
   if @is_solved() { return }
   now = @now(@focus)
   edit pad = if @focus is :scratch { @scratch } else { @invitation }
