@@ -1,12 +1,12 @@
 // Types into the built program, PROGRAM, on a terminal of its own, and checks what it draws.
 //
-// It solves the first level, is killed, and has to remember. Whole screens are tested with a
-// ui.Session.
+// It solves the first level, is killed, and has to remember. Then it solves all of the parties, and
+// times them. Whole screens are tested with a ui.Session.
 import exec
 import net
-import settings
 import tasks
 import extra/tui
+import /src/parties
 
 // Plays the program's output on `screen`, which is a terminal emulator, until that shows `text`.
 fn wait_for(terminal: net.Conn, edit screen: tui.Pane, text: Str) {
@@ -16,8 +16,8 @@ fn wait_for(terminal: net.Conn, edit screen: tui.Pane, text: Str) {
   }
 }
 
-fn start() -> exec.Child {
-  program = settings.program("PROGRAM") else panic("PROGRAM isn't set")
+fn start(party: Int? = none) -> exec.Child {
+  program = Env.get("PROGRAM") else panic("PROGRAM isn't set")
   options = exec.Start {
     input: :terminal,
     output: :terminal,
@@ -28,7 +28,13 @@ fn start() -> exec.Child {
     settings: [exec.EnvVar { name: "XDG_STATE_HOME", value: "state" }],
   }
 
-  :started(child) = exec.start(program, options) else panic("it didn't start")
+  command: exec.Command = if party is some(number) {
+    "{program} --party {number}"
+  } else {
+    "{program}"
+  }
+
+  :started(child) = exec.start(command, options) else panic("it didn't start")
   child
 }
 
@@ -71,7 +77,50 @@ fn come_back_and_quit() {
   if not exec.wait_for_end(child) is :exited(0) { panic("it didn't end cleanly") }
 }
 
+// What a terminal sends for a solution's keys.
+fn typed(solution: Str) -> Text {
+  var sent: Text = solution
+  for (symbol, code) in [("←", "D"), ("→", "C"), ("⇤", "H"), ("⇥", "F"), ("⌦", "3~")] {
+    sent = sent.replace(symbol, "\x1b[{code}")
+  }
+
+  sent.replace("⌫", "\x7f")
+}
+
+fn check_time(since: MonotonicTime, job: Str) {
+  taken = Clock.monotonic() - since
+  if taken > 500ms { panic("{job} took {taken}") }
+}
+
+fn solve_every_party() {
+  child = start(party: 1)
+  terminal = Exec.stream(child, :input) else panic("it has no terminal")
+  var screen = tui.Pane.new(80, 24, 0), asked_at = Clock.monotonic()
+  for party in parties.all() {
+    wait_for(terminal, edit screen, party.design.title)
+    check_time(asked_at, "opening {party.design.title}")
+    terminal.add(typed(party.design.solution).bytes)
+    wait_for(terminal, edit screen, "That's par.")
+    asked_at = Clock.monotonic()
+    terminal.add("\r".bytes)
+  }
+
+  wait_for(terminal, edit screen, "300 of 300 solved")
+}
+
+fn start_with_every_party_solved() {
+  started_at = Clock.monotonic()
+  child = start()
+  terminal = Exec.stream(child, :input) else panic("it has no terminal")
+  var screen = tui.Pane.new(80, 24, 0)
+  wait_for(terminal, edit screen, "Surprise parties: 300 of 300 solved")
+  wait_for(terminal, edit screen, "1 of 12 solved")
+  check_time(started_at, "starting")
+}
+
 fn main() {
   solve_and_kill()
   come_back_and_quit()
+  solve_every_party()
+  start_with_every_party_solved()
 }
