@@ -43,7 +43,8 @@ A surprise party is a level, so all that's said of levels here holds for parties
 - The corrections in a chain flash one after another. Flashes wait while their line is off the screen,
   as after Esc, or as the scratch line is once the level is solved, and go on when it's back.
 - Where flashes overlap, the newest is on top. The notebook lists corrections even once they're undone,
-  and each of its rows says which line it happened on.
+  and each of its rows says which line it happened on. In 80 columns, the longest rows lose some of
+  the unchanged text at their end.
 - A habit's number and color give its place in the order, even while its rule is hidden.
 - A line can be of any length, and scrolls. A change that's out of sight flashes the arrow on its side.
 - In a window that's too small, even Ctrl-Z and the mouse do nothing, and flashes wait.
@@ -72,6 +73,7 @@ A surprise party is a level, so all that's said of levels here holds for parties
   solve the party at any point. Nor does typing the invitation straight, or backwards with Home
   after each character.
 - Each habit makes a correction when the invitation is typed straight, or when the solution is.
+- A party's par may be beaten, as a level's may.
 - Every party has the same greeting, so that it gives nothing away.
 - The hint names the first half of the solution's keys, rounded down, or all of them once the party
   has a score. As in a level, it can't be opened while the screen says "Solved", and one that was
