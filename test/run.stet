@@ -106,6 +106,7 @@ fn solve_every_party() {
   }
 
   wait_for(terminal, edit screen, "300 of 300 solved")
+  _ = take child  // This kills it.
 }
 
 fn start_with_every_party_solved() {
@@ -116,6 +117,7 @@ fn start_with_every_party_solved() {
   wait_for(terminal, edit screen, "Surprise parties: 300 of 300 solved")
   wait_for(terminal, edit screen, "1 of 12 solved")
   check_time(started_at, "starting")
+  _ = take child
 }
 
 fn main() {
