@@ -55,7 +55,7 @@ fn remark(current: Puzzle) -> (Mood, Text) {
     which = if shown < par { "the first {shown} of my" } else { "all" }
     return (
       :watchful,
-      current.level.design.hint else "Here are {which} {par} keys. Press each in turn:",
+      current.level.design.hint else "Press these on an empty line ({which} {par} keys):",
     )
   }
 
