@@ -1,7 +1,10 @@
 # Notes
 
 ## Open questions
-None.
+- Should Find match an unsolved party by the name of a habit? The ticket "Find a party by a word"
+  says that any party matches by its habits. But then "/Wedger" would tell me which unsolved parties
+  have the Wedger, and ten searches would name all of a party's habits, against rule 5. So rule 5
+  stands: a party matches by its habits only once I've solved it. The ticket's cases hold either way.
 
 ## Rules that must always hold
 A surprise party is a level, so all that's said of levels here holds for parties too.
@@ -20,6 +23,9 @@ A surprise party is a level, so all that's said of levels here holds for parties
    whatever has been played or saved.
 10. Every party can be solved in par.
 11. Solving a party or a level never scores another, or shows another's rules.
+12. Finding never changes a puzzle's lines, its count of keys or its score.
+13. Nothing that I type on the Find line quits the game, opens a party or jumps to a number. Ctrl-C
+    still quits.
 
 ## Other rules that a player would notice
 - After a key, each habit has one turn, in order, and sees what the earlier ones did. Only the Smudger
@@ -86,3 +92,17 @@ A surprise party is a level, so all that's said of levels here holds for parties
 - The gremlin's farewell in the menu waits only for the twelve levels.
 - A missing or wrong value for `--party` is reported on standard error, with exit code 2.
 - Neither starting the game nor opening a party takes more than half a second.
+- Each row of the list shows the party's invitation. At 80 by 23, that and any score are whole.
+
+## Rules for finding a party
+- The Find line starts empty each time, and holds 24 characters. Any more are ignored. As in a
+  puzzle, it takes only printable ASCII and no pasted text, and Ctrl-H is Backspace.
+- While it's open, the arrows, Home, End, Page Up, Page Down and the mouse do nothing. Ctrl-Z still
+  suspends. Backspace on an empty line leaves it open.
+- The text has to be part of the invitation, or of one name among a solved party's habits. Spaces
+  count, even at either end, and a line of spaces isn't empty.
+- The search starts after the selected party, goes round from 300 to 1, and tries the selected one last.
+- If nothing matches, the selection stays, and the list says `No party matches "q42"`, with the text as
+  I typed it. My next key takes that away, and does its usual job too. The mouse leaves it there.
+- Enter on an empty line looks again for the last text that I entered in this run, even if that
+  matched nothing. Text that I left with Esc doesn't count. If there's none, it only closes the line.
