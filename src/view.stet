@@ -196,9 +196,12 @@ fn level_row(shown: Puzzle, number: Int) {
   })
 }
 
+const longest_invitation = 21
+
 fn party_row(shown: Puzzle, number: Int) {
   ui.row(gap: 2, () => {
     ui.label("{number}", align: :right, width: :fixed(3))
+    ui.label(shown.level.design.invitation, width: :fixed(longest_invitation))
     habits_and_score(shown)
   })
 }

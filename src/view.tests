@@ -484,26 +484,33 @@ test "s opens the list of parties, where Enter plays, Esc goes back and q quits"
   menu_text = player.send("").text()
   expect menu_text.contains("0 of 12 solved")
     and menu_text.contains("Surprise parties: 0 of 300 solved")
-  expect selected_row(player.send("s")) == "1 2 habits"
-  for row in ["2 3 habits", "3 4 habits", "4 2 habits"] {
+  expect selected_row(player.send("s")) == "1 Coffee at noon 2 habits"
+  for row in [
+    "2 Meet me at the zoo 3 habits",
+    "3 Dinner for two 4 habits",
+    "4 Soup and noodles 2 habits",
+  ] {
     expect selected_row(player.send(down)) == row
   }
 
   screen = player.send("\r").text()
   expect screen.lines()[0].ends_with("|   Surprise party 4") and screen.contains("#1 ??? #2 ???")
-  expect selected_row(player.send(escape)) == "4 2 habits"
+  expect selected_row(player.send(escape)) == "4 Soup and noodles 2 habits"
   expect player.send(escape).text() == menu_text
-  expect selected_row(player.send("s")) == "4 2 habits" and not player.session.has_quit()
+  expect selected_row(player.send("s")) == "4 Soup and noodles 2 habits"
+    and not player.session.has_quit()
   player.send("q")
   expect player.session.has_quit()
 }
 
 test "the list first opens at the lowest unsolved party, or at 1 if there's none" {
-  (solved_count, row) = each((0, "1 2"), (1, "2 3"), (40, "41 3"), (299, "300 4"), (300, "1 2"))
+  (solved_count, number, habits) =
+    each((0, 1, 2), (1, 2, 3), (40, 41, 3), (299, 300, 4), (300, 1, 2))
   saved = all_parties[..solved_count].map(party => score_for(party)) + [score_for(all_parties[99])]
   var player = Player { state: Game.new(saved) }
   expect player.send("").text().contains("Levels · 0 of 12 solved")
-  expect selected_row(player.send("s")).starts_with("{row} habits")
+  expect selected_row(player.send("s"))
+    .starts_with("{number} {all_parties[number - 1].design.invitation} {habits} habits")
 }
 
 test "Enter goes on from a solved party to the next number, or to the list after 300" {
@@ -513,7 +520,8 @@ test "Enter goes on from a solved party to the next number, or to the list after
   expect player.send("{solution_bytes(all_parties[297])}\r").text().contains("Surprise party 299")
   expect player.send("{solution_bytes(all_parties[298])}\r").text().contains("Surprise party 300")
   frame = player.send("{solution_bytes(all_parties[299])}\r")
-  expect selected_row(frame).starts_with("300 4 habits ★") and frame.text().contains("3 of 300")
+  expect selected_row(frame).starts_with("300 {all_parties[299].design.invitation} 4 habits ★")
+    and frame.text().contains("3 of 300")
 }
 
 test "solving a level or a party scores no other, and shows no other's rules" {
@@ -543,7 +551,7 @@ test "every party resists typing it straight or backwards, and its solution earn
   expect player.current().best is none
   expect_rules(player.send(solution_bytes(party)), party.design.habits)
   expect selected_row(player.send(escape))
-    == "{number} {party.design.habits.size} habits ★ solved in {party.par()} keys, par {party.par()}"
+    == "{number} {invitation} {party.design.habits.size} habits ★ solved in {party.par()} keys, par {party.par()}"
 }
 
 // What a newcomer would send for each key that the hint names, going only by the screen.
@@ -650,7 +658,7 @@ test "a number waits while the window is too small" {
 test "a number doesn't outlast a visit to a party or to the menu" {
   var player = Player { state: Game.new() }
   for keys in each(["s1\r", escape], ["s1{escape}", "s"]) { player.send(keys) }
-  expect selected_row(player.send("2")) == "2 3 habits"
+  expect selected_row(player.send("2")) == "2 Meet me at the zoo 3 habits"
 }
 
 test "a level and a party are each as she left them, and so is the menu" {
@@ -665,4 +673,18 @@ test "a level and a party are each as she left them, and so is the menu" {
   expect player.send("s\r").runs() == party_screen
   expect player.send("").text().contains("Surprise party 5")
     and player.send("").text().contains("> 9 ")
+}
+
+test "at 80 by 23 every party's row has all of its invitation and its score" {
+  // Nobody lives to press a key more often than this.
+  (keys, mark) = each((10, "★"), (99_999_999_999, "✓"))
+  var player = Player {
+    state: Game.new(all_parties.map(party => Score { level: scores.id_of(party), keys })),
+  }
+
+  player.resize(80, 23)
+  for at, party in all_parties {
+    expect selected_row(player.send(if at == 0 { "s" } else { down }))
+      == "{at + 1} {party.design.invitation} {party.design.habits.size} habits {mark} solved in {keys} keys, par {party.par()}"
+  }
 }
