@@ -1,4 +1,5 @@
 // The whole game: the twelve levels and the surprise parties.
+import ./finder { Finder }
 import ./levels
 import ./parties
 import ./puzzle { Puzzle }
@@ -15,6 +16,7 @@ pub data Game {
   is_playing: Bool = false,
   // The number that she's typing in the list of parties, or 0 if she hasn't begun one.
   typed_number: Size = 0,
+  finder: Finder = Finder {},
   // The best scores from this run that haven't reached the file yet.
   unsaved: List<Score> = [],
   // A level has just been solved, and main hasn't yet tried to save.

@@ -67,3 +67,11 @@ test "keys are ignored from the moment that the window is too small" {
 
   expect Stdout.out.contains("Comeabc")
 }
+
+test "the Find line goes on after Ctrl-Z has suspended the game" {
+  run_as_written()
+  Stdin.after(1s, "s/q4\x1a")
+  Stdin.after(2s, "2\r")
+  Stdin.after(3s, "\x03")
+  expect main() == 130 and Stdout.out.contains(`No party matches "q42"`)
+}

@@ -138,7 +138,7 @@ fn goal(current: Puzzle) {
   )
 }
 
-fn editing_key(event: tui.Event) -> Key? {
+pub fn editing_key(event: tui.Event) -> Key? {
   // Some terminals send Backspace as Ctrl-H.
   if event is :key(:char('h'), :ctrl) { return :backspace }
   :key(key, :plain | :shift) = event else return none

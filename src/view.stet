@@ -1,6 +1,7 @@
 // The menu of levels, the list of parties, and the keys that go between them and a puzzle.
 import extra/term_ui as ui
 import extra/tui { Style }
+import ./finder_view
 import ./game { Game, Series }
 import ./gremlin_view { Mood }
 import ./puzzle { Puzzle }
@@ -112,7 +113,25 @@ fn menu(edit state: Game, columns: Int) {
 }
 
 fn party_list(edit state: Game, columns: Int) {
+  banner(:watchful, "Pick a party, any party. I'll be there.", "Type a number to jump to it.")
+  warnings(state, columns)
+  was_selected = state.parties.selected
+  shelf_panel(edit state.parties, "Surprise parties", party_row)
+  finder_view.show(state.finder.line)
+  if state.finder.is_open() {
+    // The mouse can't be intercepted, so whatever it chose is put back.
+    state.parties.selected = was_selected
+    return finder_view.typing_keys(edit state.finder, edit state.parties)
+  }
+
+  // The mouse can choose a party too, and isn't intercepted.
+  if state.parties.selected != was_selected { state.typed_number = 0 }
+  party_list_keys(edit state)
+}
+
+fn party_list_keys(edit state: Game) {
   ui.intercept_keys(event => {
+    state.finder.line = :closed  // Any key takes away "No party matches".
     if event is :key(:char(char), :plain | :shift) and char.to_digit(10) is some(digit) {
       state.type_digit(digit)
       return true
@@ -122,14 +141,8 @@ fn party_list(edit state: Game, columns: Int) {
     false
   })
 
-  banner(:watchful, "Pick a party, any party. I'll be there.", "Type a number to jump to it.")
-  warnings(state, columns)
-  was_selected = state.parties.selected
-  shelf_panel(edit state.parties, "Surprise parties", party_row)
-
-  // The mouse can choose a party too, and isn't intercepted.
-  if state.parties.selected != was_selected { state.typed_number = 0 }
   if ui.is_pressed(:enter, help: "play") { state.is_playing = true }
+  if ui.is_pressed(:char('/'), help: "find") { state.finder.line = :open("") }
   if ui.is_pressed(:escape, help: "menu") { state.series = :levels }
   if ui.is_pressed(:char('q'), help: "quit") { ui.quit() }
 }
