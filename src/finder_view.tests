@@ -3,6 +3,7 @@ import ./game { Game }
 import ./helpers { typed }
 import ./parties
 import ./player { Player }
+import ./scores { Score }
 
 const down = "\x1b[B"
 const escape = "\x1b"
@@ -175,4 +176,122 @@ test "the key that takes the message away does its usual job too" {
   )
   expect player.send(key).runs() == twin.send(key).runs()
   expect player.session.has_quit() == twin.session.has_quit()
+}
+
+test "the message has the text as it was typed, and stays until a key" {
+  var player = in_list()
+  message = `No party matches " Q/ 4 "`
+  expect find_row(player.send("/zoo\r/ Q/ 4 \r")) == message
+  expect find_row(player.wait(1m)) == message
+  clicked = player.send("\x1b[<0;10;7M\x1b[<0;10;7m")
+  expect find_row(clicked) == message and selected(clicked) == 3
+
+  // That's the last text that she entered, even after a visit to the menu.
+  player.send(escape)
+  expect find_row(player.send("s/\r")) == message
+}
+
+test "the line and the message wait while the window is too small" {
+  var player = in_list()
+  before = player.send(each("150/zo", "150/q42\r"))
+  player.resize(80, 7)
+  player.send("o\r")
+  expect player.resize(80, 23).runs() == before.runs()
+}
+
+test "the line and the message fit in 80 by 23 with every warning" {
+  var player = in_list()
+  player.send("300\r{solution_of(300)}{escape}")
+
+  // This is how main leaves the game when it can't save.
+  player.state.is_save_due = false
+  name = "{"/folder".repeat(88)}/gremlin/scores.json"
+  player.state.unreadable_file = name
+  text = "x".repeat(24)
+  for (keys, row) in [("/{text}", "Find: {text}"), ("\r", "No party matches \"{text}\"")] {
+    frame = player.send(keys)
+    expect find_row(frame) == row and selected(frame) == 300
+    expect frame.text().contains("Progress isn't being saved")
+    expect frame.text().replace("\n", "").contains(name)
+  }
+}
+
+test "looking for a habit doesn't tell her which unsolved parties have it" {
+  var player = in_list()
+
+  // Party 3 has been played, and party 6 solved. Both have the Wedger, as does party 1.
+  player.send("3\rab\x7f{escape}")
+  expect find_row(player.send("/Wedger\r")) == `No party matches "Wedger"`
+  player.send("6\r{solution_of(6)}\x15{escape}")
+  for from in [1, 6, 300] { expect selected(player.send("{from}/\r")) == 6 }
+}
+
+// A plain model of one search, from the ticket's words and rule 5. It returns a party's number.
+fn expected_match(from: Int, text: Str, solved: [Int]) -> Int? {
+  var numbers = List<Int>()
+  for at, party in all_parties {
+    var names = [party.design.invitation] + party.design.habits.map(habit => "{habit.name}")
+    if not solved.has(at + 1) { names.truncate(1) }
+    if names.any(name => name.upper_ascii().contains(text.upper_ascii())) { numbers.push(at + 1) }
+  }
+
+  numbers.first_where(number => number > from) else numbers.first()
+}
+
+const phrases: List<Text> = [
+  "q",
+  "/",
+  "7",
+  " ",
+  "s",
+  "E",
+  "er",
+  "ZOO",
+  "at ",
+  "wedg",
+  "Sh",
+  "Jam and buttered buns",
+  "\x7f",
+  "\x08",
+  "\x1b[B",
+  "\x1b[H",
+]
+
+data Search { phrases: List<u8>, is_entered: Bool }
+
+test "whatever she types on the line, only the selection changes, and as the model says" (
+  start: u16,
+  solved_at: List<u16>,
+  searches: List<Search>,
+) {
+  solved = solved_at.first_items(20).map(at => Int(at % 300) + 1)
+  saved = solved.map(number => Score { level: scores.id_of(all_parties[number - 1]), keys: 50 })
+  var player = Player { state: Game.new(saved) }, number = Int(start % 300) + 1, last = ""
+  player.send("s{number}\ra/b\tc{escape}")
+  before = copy player.state
+  for search in searches.first_items(6) {
+    var text = "", message: Text? = none
+    expect find_row(player.send("/")) == "Find:"
+    for choice in search.phrases.first_items(search.phrases.size % 5) {
+      phrase = phrases[choice % phrases.size]
+      if phrase is "\x7f" | "\x08" { _ = text.pop() } else if phrase[0] != 0x1b { text.add(phrase) }
+      text.truncate(24)
+      frame = player.send(phrase)
+      expect find_row(frame) == "Find: {text}".trim_end() and selected(frame) == number
+    }
+
+    if search.is_entered and text != "" { last = text }
+    if search.is_entered and last != "" {
+      if expected_match(number, last, solved) is some(found) {
+        number = found
+      } else {
+        message = "No party matches \"{last}\""
+      }
+    }
+
+    closed = player.send(if search.is_entered { "\r" } else { escape })
+    expect selected(closed) == number and find_row(closed) == message
+    expect player.state.parties.puzzles == before.parties.puzzles
+    expect player.state.levels == before.levels and not player.session.has_quit()
+  }
 }
