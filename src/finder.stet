@@ -26,6 +26,16 @@ pub fn Finder.press(edit self, key: Key) {
 
 // Closes the line, and selects the next party that matches it.
 pub fn Finder.enter(edit self, edit parties: Shelf) {
+  claim @last_entered
+    == if old @line is :open(typed) and typed != "" { typed } else { old @last_entered }
+  claim match (@last_entered, @line) {
+    (some(text), :closed) => search.is_next_match(old parties, text, parties.selected)
+    (some(text), :unmatched(shown)) =>
+      shown == text and search.is_next_match(old parties, text, none) and parties == old parties
+    (none, :closed) => parties == old parties
+    else => false
+  }
+
   if @line is :open(typed) and not typed.is_empty() { @last_entered = typed }
   @line = :closed
   text = @last_entered else return

@@ -1,6 +1,7 @@
 // The menu of levels, the list of parties, and the keys that go between them and a puzzle.
 import extra/term_ui as ui
 import extra/tui { Style }
+import ./finder { Finder }
 import ./finder_view
 import ./game { Game, Series }
 import ./gremlin_view { Mood }
@@ -59,6 +60,18 @@ pub fn show(edit state: Game, columns: Int, rows: Int) {
   claim never uses Puzzle.new
   claim never uses Puzzle.wipe except [puzzle_view.typing_keys]
   claim never uses Puzzle.undo except [puzzle_view.typing_keys]
+
+  // Nothing that's done on the Find line quits, leaves the list or jumps to a number. Only a search
+  // moves the selection.
+  claim if not (old state).is_playing
+      and (old state).series is :parties
+      and (old state).finder.is_open() {
+    ui.quit never called
+      and not state.is_playing
+      and state.series is :parties
+      and state.typed_number == (old state).typed_number
+      and if Finder.enter never called { state.parties == (old state).parties }
+  }
 
   // In a window that's too small, no text changes, no flash moves on, and she's told why.
   claim if columns < 80 or rows < 23 { state == old state and window.ask_for_room called }
