@@ -1,7 +1,7 @@
 // Types into the built program, PROGRAM, on a terminal of its own, and checks what it draws.
 //
 // It solves the first level, is killed, and has to remember. Then it solves all of the parties, and
-// times them. Whole screens are tested with a ui.Session.
+// times them, and finds one. Whole screens are tested with a ui.Session.
 import exec
 import net
 import tasks
@@ -120,9 +120,25 @@ fn start_with_every_party_solved() {
   _ = take child
 }
 
+// With every party solved, a search that fails has the most to look through.
+fn find_among_solved_parties() {
+  child = start()
+  terminal = Exec.stream(child, :input) else panic("it has no terminal")
+  var screen = tui.Pane.new(80, 24, 0)
+  wait_for(terminal, edit screen, "1 of 12 solved")
+  asked_at = Clock.monotonic()
+  terminal.add("s/{"q".repeat(30)}\r".bytes)
+  wait_for(terminal, edit screen, "No party matches \"{"q".repeat(24)}\"")
+  check_time(asked_at, "finding nothing")
+  terminal.add("/wedger\r\r".bytes)
+  wait_for(terminal, edit screen, "Surprise party 3")
+  _ = take child
+}
+
 fn main() {
   solve_and_kill()
   come_back_and_quit()
   solve_every_party()
   start_with_every_party_solved()
+  find_among_solved_parties()
 }
