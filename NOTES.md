@@ -1,11 +1,5 @@
 # Notes
 
-## Open questions
-- Should Find match an unsolved party by the name of a habit? The ticket "Find a party by a word"
-  says that any party matches by its habits. But then "/Wedger" would tell me which unsolved parties
-  have the Wedger, and ten searches would name all of a party's habits, against rule 5. So rule 5
-  stands: a party matches by its habits only once I've solved it. The ticket's cases hold either way.
-
 ## Rules that must always hold
 A surprise party is a level, so all that's said of levels here holds for parties too.
 
