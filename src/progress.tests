@@ -1,10 +1,10 @@
 // These tests run the real main on a simulated machine, with a terminal for each game.
-import extra/tui
 import server/scenarios {
   HostProcess, becomes_true, main_host, power_loss, read_file, remove_file, run_command,
   set_disk_fault, start_command, wait, write_file,
 }
 import ./helpers { typed }
+import ./machine { on_machine, press, screen }
 import ./main as program
 import ./parties
 
@@ -21,24 +21,6 @@ const down = "\x1b[B"
 const escape = "\x1b"
 const ctrl_c = "\x03"
 const ctrl_u = "\x15"
-
-fn on_machine(story: fn()) {
-  scenarios.run(program.main, autostart: false, settings: ["XDG_STATE_HOME=/state"], story)
-}
-
-fn screen(app: HostProcess) -> Text {
-  var pane = tui.Pane.new(80, 24, 0)
-  _ = pane.push(app.terminal_output().bytes)
-  pane.frame(0).text()
-}
-
-// Types the keys, and returns the screen as soon as it shows the text.
-fn press(app: HostProcess, script: Str, expected: Str) -> ignorable Text {
-  app.type_text(typed(script))
-  _ = becomes_true(5s, () => screen(app).contains(expected))
-  expect screen(app).contains(expected)
-  screen(app)
-}
 
 fn start_game() -> HostProcess {
   app = start_command("", has_terminal: true)

@@ -1,0 +1,23 @@
+// Runs the real main on a simulated machine, with a terminal for each game.
+import extra/tui
+import server/scenarios { HostProcess, becomes_true }
+import ./helpers { typed }
+import ./main as program
+
+pub fn on_machine(story: fn()) {
+  scenarios.run(program.main, autostart: false, settings: ["XDG_STATE_HOME=/state"], story)
+}
+
+pub fn screen(app: HostProcess) -> Text {
+  var pane = tui.Pane.new(80, 24, 0)
+  _ = pane.push(app.terminal_output().bytes)
+  pane.frame(0).text()
+}
+
+// Types the keys, and returns the screen as soon as it shows the text.
+pub fn press(app: HostProcess, script: Str, expected: Str) -> ignorable Text {
+  app.type_text(typed(script))
+  _ = becomes_true(5s, () => screen(app).contains(expected))
+  expect screen(app).contains(expected)
+  screen(app)
+}
