@@ -1,6 +1,6 @@
 // Runs the real main on a simulated machine, with a terminal for each game.
 import extra/tui
-import server/scenarios { HostProcess, becomes_true }
+import server/scenarios { HostProcess, becomes_true, start_command, wait }
 import ./helpers { typed }
 import ./main as program
 
@@ -20,4 +20,12 @@ pub fn press(app: HostProcess, script: Str, expected: Str) -> ignorable Text {
   _ = becomes_true(5s, () => screen(app).contains(expected))
   expect screen(app).contains(expected)
   screen(app)
+}
+
+// Starts the game in the smallest window that it accepts.
+pub fn start_with(arguments: Str) -> HostProcess {
+  app = start_command(arguments, has_terminal: true)
+  app.resize(80, 23)
+  wait(1s)
+  app
 }
