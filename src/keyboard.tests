@@ -1,6 +1,7 @@
 // These tests run the real main, since it's main that reads the terminal's bytes as keys.
-import server/scenarios
-import ./machine { on_machine, press, start_with }
+import random
+import server/scenarios { wait }
+import ./machine { on_machine, press, screen, start_with }
 
 const down = "\x1b[B"
 const escape = "\x1b"
@@ -26,4 +27,76 @@ test "Esc closes the Find line, though the next keys come with it" with scenario
     app.type_text("{escape}{ctrl_c}")
     expect app.wait_for_exit(1s) == 130
   })
+}
+
+// Two games get these keys, one with this gap between them and the other at leisure. They have to
+// end on the same screen, or with the same exit code.
+fn expect_same_at_any_speed(opening: Str, keys: [Text], gap: Duration) {
+  (hurried, patient) = (start_with(""), start_with(""))
+  for app in [hurried, patient] { app.type_text(opening) }
+  for piece in if gap == 0s { [keys.join("")] } else { keys } {
+    hurried.type_text(piece)
+    wait(gap)
+  }
+
+  for key in keys {
+    patient.type_text(key)
+    wait(2s)
+  }
+
+  expect screen(hurried) == screen(patient) and hurried.exit_code() == patient.exit_code()
+  for app in [hurried, patient] { app.signal(:kill) }
+}
+
+// The keys that lead to the menu, a level, the list of parties, the Find line and a party.
+const openings: List<Text> = ["", "\r", "s", "s/zo", "s5\r"]
+
+// Every key that's one byte, apart from Ctrl-Z, which would suspend the game.
+const plain_keys: List<Text> =
+  List.filled_by(128, code => "{Char(u8(code))}").filter(key => key != "\x1a")
+
+const other_keys: List<Text> = [
+  "\r",
+  "\r",
+  "s",
+  "/",
+  "4",
+  "é",
+  down,
+  "\x1bOA",
+  "\x1b[3~",
+  "\x1b[6~",
+  "\x1bOP",
+  "\x1b[1;2P",
+  "\x1b[<0;10;12M\x1b[<0;10;12m",
+  "\x1b[<65;10;12M",
+  "\x1b[200~4\x1bP4\x1b[201~",
+]
+
+// This is README.md's limit.
+fn may_be_lost_after_escape(key: Str) -> Bool { key is "[" | "O" }
+
+test "Esc and any key after it are two keys, whatever comes next" with scenarios {
+  key = each(plain_keys.filter(key => not may_be_lost_after_escape(key)) + other_keys)
+  on_machine(() => {
+    for next in ["4", "G"] {
+      expect_same_at_any_speed("s5\r", [escape, key, next, "\r"], 0s)
+    }
+  })
+}
+
+test "on every screen, the same keys do the same thing however quickly they come" with scenarios {
+  (opening, gap) = (each(openings), each(0s, 10ms, 40ms, 60ms))
+  var rng = random.new(u64(each(0..4) * 1000 + opening.size * 100 + gap.ms())), keys = List<Text>()
+  while keys.size < 12 {
+    key: Text = match rng.below(3) {
+      0 => escape
+      1 => plain_keys[rng.below(plain_keys.size)]
+      else => other_keys[rng.below(other_keys.size)]
+    }
+
+    if keys.last() != escape or not may_be_lost_after_escape(key) { keys.push(key) }
+  }
+
+  on_machine(() => expect_same_at_any_speed(opening, keys, gap))
 }
