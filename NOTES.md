@@ -20,6 +20,7 @@ A surprise party is a level, so all that's said of levels here holds for parties
 12. Finding never changes a puzzle's lines, its count of keys or its score.
 13. Nothing that I type on the Find line quits the game, opens a party or jumps to a number. Ctrl-C
     still quits.
+14. Apart from the limit in README.md, the same keys do the same thing however quickly I press them.
 
 ## Other rules that a player would notice
 - After a key, each habit has one turn, in order, and sees what the earlier ones did. Only the Smudger

@@ -128,7 +128,7 @@ test "no other key, paste or use of the mouse changes the screen while the line 
     "\x1b[6~",
     "\t",
     "\x15",
-    "\x1bq",
+    "\x1b[113;3u",  // Alt-Q, from a terminal that tells it from Esc and q
     "é",
     "\x1b[200~q\r\x1b[201~",
     "\x1b[<0;10;7M\x1b[<0;10;7m",

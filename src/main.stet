@@ -8,6 +8,7 @@ import terminal
 import extra/term_ui as ui
 import ./game { Game }
 import ./gremlin_view
+import ./keyboard { Respelled, Speller, Spelling }
 import ./parties
 import ./progress
 import ./puzzle
@@ -41,15 +42,17 @@ const time_to_stop = 5s
 
 // Takes over the terminal, runs the view until it ends, and then puts the terminal back.
 fn run_on_screen(edit app: Game, file: ScoreFile?) -> ui.Ending {
-  (ending, received) = terminal.full_screen(time_to_stop, screen => with ScreenIo = screen.io() {
-    ui.run(edit app, (edit draft, edit provider) => {
-      // Layout's size won't do, since a key can arrive before the news of a resize.
-      (columns, rows) = screen.size()
-      with ui.View = edit provider { view.show(edit draft, columns, rows) }
+  (ending, received) = terminal.full_screen(time_to_stop, screen => {
+    with ScreenIo = screen.io(), Spelling = Speller {}, ScreenIo = Respelled {} {
+      ui.run(edit app, keyboard.options, (edit draft, edit provider) => {
+        // Layout's size won't do, since a key can arrive before the news of a resize.
+        (columns, rows) = screen.size()
+        with ui.View = edit provider { view.show(edit draft, columns, rows) }
 
-      // The view runs again before it's painted, so the screen says "Solved" only after this.
-      progress.save_if_due(edit draft, file)
-    })
+        // The view runs again before it's painted, so the screen says "Solved" only after this.
+        progress.save_if_due(edit draft, file)
+      })
+    }
   })
 
   // If a signal stopped the program, it exits by that signal once main has returned.

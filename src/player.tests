@@ -2,6 +2,7 @@
 import extra/term_ui as ui
 import extra/tui
 import ./game { Game }
+import ./keyboard
 import ./level { Level }
 import ./puzzle { Puzzle }
 import ./shelf { Shelf }
@@ -34,7 +35,7 @@ pub fn Player.current(self) -> read Puzzle { @state.current() }
 
 // Returns the screen after these keys.
 pub fn Player.send(edit self, keys: Str) -> ignorable tui.Frame {
-  @session.send_keys(keys)
+  @session.send_keys(keys, uses_alt: keyboard.options.uses_alt)
   @session.render((edit provider) => with ui.View = edit provider {
     view.show(edit @state, @size.0, @size.1)
   })

@@ -1,6 +1,7 @@
 import extra/tui
 import ./habits { Habit }
 import ./helpers { BusyKey, key_bytes, level_with, typed }
+import ./keyboard
 import ./level { Level }
 import ./levels
 import ./line { Key, Line }
@@ -19,7 +20,7 @@ const all_parties = parties.all()
 fn after_typing(groups: [Str]) -> (Game, Text) {
   var state = Game.new(), session = ui.Session.new((80, 24)), screen = ""
   for keys in groups {
-    session.send_keys(keys)
+    session.send_keys(keys, uses_alt: keyboard.options.uses_alt)
     screen = session
       .render((edit provider) => with ui.View = edit provider { show(edit state, 80, 24) })
       .text()
@@ -635,8 +636,9 @@ test "a 0 that would pass 300 is the leading 0 of a new number" {
 }
 
 test "any other key ends the number, even one that does nothing" {
+  alt_5 = "\x1b[53;3u"  // from a terminal that tells it from Esc and 5
   other =
-    each("x", " ", "\t", "\x7f", "\x0c", "\x1b[D", "\x1b[F", "\x1b5", "é", "\x1b[200~5\x1b[201~")
+    each("x", " ", "\t", "\x7f", "\x0c", "\x1b[D", "\x1b[F", alt_5, "é", "\x1b[200~5\x1b[201~")
   expect selections(["4", other, "2"])[2] == 2
   expect selections(["4{other}2"]) == [2]
 }
