@@ -1,10 +1,17 @@
+import random
 import extra/term_ui as ui
 import extra/tui
-import ./game { Game }
+import ./game { Game, Series }
+import ./helpers { typed }
 import ./player { Player }
 
 const up = "\x1b[A"
 const down = "\x1b[B"
+const page_up = "\x1b[5~"
+const page_down = "\x1b[6~"
+const wheel_up = "\x1b[<64;10;19M"
+const wheel_down = "\x1b[<65;10;19M"
+const escape = "\x1b"
 
 // What a terminal sends for a click on this row of the screen, counting from 1.
 fn click(row: Int) -> Text { "\x1b[<0;10;{row}M\x1b[<0;10;{row}m" }
@@ -46,4 +53,53 @@ test "the list stays still until the selection passes its edge" {
   expect sight(player.send(up.repeat(15))) == Sight { first: 135, last: 150, selected: 135 }
   expect sight(player.send(up)) == Sight { first: 134, last: 149, selected: 134 }
   expect sight(player.send(down)) == Sight { first: 134, last: 149, selected: 135 }
+}
+
+// The selected row is in view, and a list that had moved any less wouldn't show it.
+fn expect_least_move(before: Sight, after: Sight) {
+  expect after.first <= after.selected <= after.last
+  expect after.last - after.first == before.last - before.first
+  if after.first < before.first { expect after.selected == after.first }
+  if after.first > before.first { expect after.selected == after.last }
+}
+
+test "whatever she does, a list moves only as far as it must, and a click stays on its row" {
+  (series, height) = (each(Series.all), each(23, 24, 40))
+  var rng = random.new(u64(each(0..4) * 100 + height))
+
+  // The warning leaves too few rows for all the levels.
+  var player = Player { state: Game { ..Game.new(), series, unreadable_file: "scores.json" } }
+  var frame = player.resize(80, height)
+  moves = [up, up, down, down, page_up, page_down, wheel_up, wheel_down, typed("⇤"), typed("⇥")]
+  for _ in 0..80 {
+    before = copy frame
+    match rng.below(12) {
+      0..=3 => frame = player.send(moves[rng.below(moves.size)])
+      4 => frame = player.send("{rng.below(10)}")
+      5 if series is :parties => frame = player.send("/{["zoo", "tea", "q4"][rng.below(3)]}\r")
+      6 => {
+        // She solves it and goes on, which after the last one leads to the list.
+        player.send("\r\x15{typed(player.current().level.design.solution)}\r")
+        frame = player.send(if player.state.is_playing { escape } else { "" })
+      }
+      7 => {
+        frame = player.send(if series is :parties { "{escape}s" } else { "s{escape}" })
+        expect sight(frame) == sight(before)
+      }
+      8 => {
+        // A window that's dragged smaller passes through other sizes.
+        for rows in [height + 9, 23, 10, 23, height] { frame = player.resize(80, rows) }
+        expect frame.runs() == before.runs()
+      }
+      else => {
+        clicked = sight(before).first + rng.below(sight(before).last - sight(before).first + 1)
+        row = before.text().lines().find_where(line => number_on(line) == clicked)
+          else panic("it's not shown")
+        frame = player.send(click(row + 1))
+        expect sight(frame).selected == clicked and number_on(frame.text().lines()[row]) == clicked
+      }
+    }
+
+    expect_least_move(sight(before), sight(frame))
+  }
 }
