@@ -21,6 +21,7 @@ A surprise party is a level, so all that's said of levels here holds for parties
 13. Nothing that I type on the Find line quits the game, opens a party or jumps to a number. Ctrl-C
     still quits.
 14. Apart from the limit in README.md, the same keys do the same thing however quickly I press them.
+15. A click on a party or a level selects that one, and leaves it under the pointer.
 
 ## Other rules that a player would notice
 - After a key, each habit has one turn, in order, and sees what the earlier ones did. Only the Smudger
@@ -51,6 +52,10 @@ A surprise party is a level, so all that's said of levels here holds for parties
 - In a window that's too small, even Ctrl-Z and the mouse do nothing, and flashes wait.
 - At 80 by 23 or more, the invitation, both lines, the hint, the revealed rules and any warning are
   never cut off. The notebook gives way first, and the lists of levels and parties scroll.
+- A list moves only to bring the selected row into view, and by as little as it can. It stays where
+  I left it while I'm on another screen.
+- In a window of another size, a list is as near to where I left it as it can be, with the selected
+  row in view and no room wasted below its end. Back at the same size, it's as I left it.
 - A best score is saved before the screen says "Solved".
 - A score belongs to a level's invitation and its habits in their order. A saved score that matches
   no level is kept, but not shown or counted.

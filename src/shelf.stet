@@ -2,10 +2,12 @@
 import ./level { Level }
 import ./puzzle { Puzzle }
 import ./scores { Score }
+import ./scroll { Scroll }
 
 // `selected` is the puzzle that's being played, or else the one that the list points at. The screen
 // copies the whole game at each key, so the puzzles are frozen, and only the one in play is copied.
-pub data Shelf { puzzles: List<Frozen<Puzzle>>, selected: Size = 0 } where selected < puzzles.size
+pub data Shelf { puzzles: List<Frozen<Puzzle>>, selected: Size = 0, scroll: Scroll = Scroll {} }
+  where selected < puzzles.size
 
 // Each level starts with a score, and so with its rules shown, just when one was saved for it.
 pub spec fn Shelf.starts_with(self, offered: [Level], saved: [Score]) -> Bool {

@@ -55,6 +55,31 @@ test "the list stays still until the selection passes its edge" {
   expect sight(player.send(down)) == Sight { first: 134, last: 149, selected: 135 }
 }
 
+test "a page is a row less than the list shows, and the wheel moves by one" {
+  var player = at_party_150()
+  steps: List<(Text, Int)> = [
+    (page_up, 135),
+    (wheel_up, 134),
+    (page_down, 149),
+    (wheel_down, 150),
+    ("\x1b[<65;10;2M", 150),  // The pointer is above the list.
+    ("295{page_down}{down}", 300),
+    ("5{page_up}{up}", 1),
+  ]
+
+  for (keys, number) in steps { expect sight(player.send(keys)).selected == number }
+}
+
+test "a bar beside a long list shows how far it has scrolled" {
+  var player = at_party_150()
+  for (keys, row) in [("", 11), (typed("⇤"), 4), (typed("⇥"), 19)] {
+    lines = player.send(keys).text().lines()
+    expect lines.count(line => line.contains("┃")) == 1 and lines[row].ends_with("┃ │")
+  }
+
+  expect not player.send(escape).text().contains("┃")
+}
+
 // The selected row is in view, and a list that had moved any less wouldn't show it.
 fn expect_least_move(before: Sight, after: Sight) {
   expect after.first <= after.selected <= after.last

@@ -9,6 +9,7 @@ import ./puzzle { Puzzle }
 import ./puzzle_view
 import ./scores
 import ./shelf { Shelf }
+import ./shelf_view
 import ./window
 
 // No key, in a puzzle or in a list, changes a level or a party, or loses or worsens a score.
@@ -70,7 +71,7 @@ pub fn show(edit state: Game, columns: Int, rows: Int) {
       and not state.is_playing
       and state.series is :parties
       and state.typed_number == (old state).typed_number
-      and if Finder.enter never called { state.parties == (old state).parties }
+      and if Finder.enter never called { state.parties.selected == (old state).parties.selected }
   }
 
   // In a window that's too small, no text changes, no flash moves on, and she's told why.
@@ -179,12 +180,7 @@ fn shelf_panel(edit shown: Shelf, title: Str, row: fn(Puzzle, Int)) {
   ui.panel(
     "{title} · {tally(shown)}",
     padding: (1, 0),
-    // A list forgets how far it has scrolled once it isn't drawn, as in a small window. This one
-    // starts afresh for each selection, so it always comes back the same.
-    () => ui.component("{shown.selected}", () => {
-      shown.selected =
-        ui.list(title, shown.puzzles.size, shown.selected, at => row(shown.puzzles[at], at + 1))
-    }),
+    () => shelf_view.show(edit shown, title, row),
   )
 }
 
