@@ -4,7 +4,7 @@ import server/scenarios {
   set_disk_fault, start_command, wait, write_file,
 }
 import ./helpers { typed }
-import ./machine { on_machine, press, screen }
+import ./machine { on_machine, press, screen, start_with }
 import ./main as program
 import ./parties
 
@@ -320,5 +320,38 @@ test "--party waits for a window of 80 by 23, and keeps no key from before" with
     wait(1s)
     app.resize(80, 23)
     expect press(app, "", "Surprise party 300").contains("· 0 keys ·")
+  })
+}
+
+// The screen a second after these keys, which may do nothing.
+fn settled(app: HostProcess, script: Str) -> Text {
+  app.type_text(typed(script))
+  wait(1s)
+  screen(app)
+}
+
+test "Enter goes on from what was solved on another day, while its line is empty" with scenarios {
+  on_machine(() => {
+    earlier = start_with("--party 2")
+    press(earlier, solution_of_party(2), "Solved")
+    press(earlier, "{escape}300\r{solution_of_party(300)}\r", "2 of 300 solved")
+    press(earlier, "{escape}\r{in_17}", "Solved in 17")
+    quit(earlier)
+
+    app = start_with("--party 1")
+    expect settled(app, "\r").contains("Surprise party 1")
+    press(app, "{solution_of_party(1)}\r", "Surprise party 2")
+    trying = settled(app, "a\r")
+    expect trying.contains("Surprise party 2") and trying.contains("· 1 key ·")
+    press(app, "{ctrl_u}\r", "Surprise party 3")
+    expect settled(app, "\r").contains("Surprise party 3")
+    press(app, "{escape}300\r", "Surprise party 300")
+    press(app, "\r", "3 of 300 solved")
+    press(app, "{escape}\r", "1. A finishing touch")
+    press(app, "\r", "2. Waste not")
+    row = press(app, "{escape}s2", "Meet me at the zoo")
+      .lines()
+      .first_where(line => line.contains("zoo"))
+    expect row is some(line) and line.contains("★ solved in 22 keys")
   })
 }
