@@ -135,6 +135,10 @@ fn Progress.is_solved(self, played: Level) -> Bool {
   @lines[0].last()?.text == played.design.invitation.bytes
 }
 
+fn Progress.lets_enter_go_on(self, played: Level) -> Bool {
+  @is_solved(played) or (@was_solved and @lines[0].last()?.text.size == 0)
+}
+
 fn Progress.press(edit self, played: Level, key: Key) {
   if @is_solved(played) { return }
   edit past = @lines[@focus]
@@ -190,7 +194,7 @@ fn expect_rules_only_when_solved(first: Size, moves: [Move]) -> ignorable Size {
         is_playing = command is :enter
       } else if command is :leave {
         is_playing = false
-      } else if command is :enter and progress[at].is_solved(played) {
+      } else if command is :enter and progress[at].lets_enter_go_on(played) {
         if at + 1 < levels.all.size { at += 1 } else { is_playing = false }
       } else {
         progress[at].obey(played, command)
@@ -523,6 +527,47 @@ test "Enter goes on from a solved party to the next number, or to the list after
   frame = player.send("{solution_bytes(all_parties[299])}\r")
   expect selected_row(frame).starts_with("300 {all_parties[299].design.invitation} 4 habits ★")
     and frame.text().contains("3 of 300")
+}
+
+test "whatever she has done in a puzzle, Enter goes on just when it should, and is offered then" (
+  number: u16,
+  moves: List<Move>,
+) {
+  (series, was_solved) = (each(Series.all), each(false, true))
+  offered = if series is :parties { all_parties } else { levels.all }
+  at = number % offered.size
+  played = offered[at]
+  saved: List<Score> = if was_solved { [score_for(played)] } else { [] }
+  var player = Player { state: Game { ..Game.new(saved), series, is_playing: true } }
+  edit open = player.state.shelf(series)
+  open.selected = at
+  player.resize(80, 23)
+
+  // Moves that are drawn seldom solve a level, so there's an attempt in the middle.
+  attempt: List<Move> = [:command(:wipe), :answer, :finish, :command(:wipe)]
+  var known = Progress { was_solved }
+  for move in [Move.command(:hint)] + moves.first_items(8) + attempt + moves.first_items(8) {
+    match move {
+      :press(busy) => known.press(played, busy.key())
+      :answer => for key in played.solution[..played.par() - 1] { known.press(played, key) }
+      :finish => known.press(played, played.solution[played.par() - 1])
+      :command(:enter | :leave) => continue
+      :command(command) => known.obey(played, command)
+    }
+
+    goes_on = known.lets_enter_go_on(played)
+    row_of_keys = player.send(move.bytes(played)).text().lines()[22]
+    expect row_of_keys.contains("enter next") == goes_on
+    expect row_of_keys.ends_with("escape {series.name}")
+
+    // Her twin presses Enter here.
+    var twin = Player { state: player.state }
+    twin.send("\r")
+    is_last = at == offered.size - 1
+    expect twin.state.is_playing == not (goes_on and is_last)
+    expect twin.state.shelf(series).selected == if goes_on and not is_last { at + 1 } else { at }
+    expect twin.state.shelf(series).puzzles[at] == player.state.current()
+  }
 }
 
 test "solving a level or a party scores no other, and shows no other's rules" {
