@@ -36,6 +36,9 @@ A surprise party is a level, so all that's said of levels here holds for parties
 - Only printable ASCII can be typed. Other characters and pasted text are ignored.
 - A level is solved as soon as the corrections have stopped and the invitation matches exactly.
   Editing keys are then ignored until it's started again.
+- Enter goes on from "Solved", and from a level that has a score while its invitation line is empty,
+  whatever is on the scratch line. Otherwise it does nothing. The row of keys offers it just when it
+  works, and is whole at 80 columns.
 - The score counts the keys on the invitation since it was last wiped, less any that were undone.
   The scratch line and hints cost nothing.
 - Undoing and wiping wake no habit. A wipe can't be undone, and Ctrl-Z suspends only in the menu
@@ -88,7 +91,7 @@ A surprise party is a level, so all that's said of levels here holds for parties
   it was left. After `--party 42`, that's at 42. It has the same warnings about saving as the menu.
 - In the list, a digit that would pass 300 starts a new number, and a leading 0 does nothing. Any
   other key ends the number, and so does choosing another party with the mouse.
-- Enter on a solved party goes on to the next number, solved or not, or to the list after 300.
+- When Enter goes on from a party, it's to the next number, solved or not, or to the list after 300.
 - The gremlin's farewell in the menu waits only for the twelve levels.
 - A missing or wrong value for `--party` is reported on standard error, with exit code 2.
 - Neither starting the game nor opening a party takes more than half a second.

@@ -80,6 +80,11 @@ pub fn Puzzle.is_solved(self) -> Bool {
   @level.is_solved_by(@invitation.line)
 }
 
+// She has solved it, now or before, and isn't in the middle of a try for a better score.
+pub fn Puzzle.is_done(self) -> Bool {
+  @is_solved() or (@best is not none and @invitation.line.text.is_empty())
+}
+
 // The rules stay revealed while she tries for a shorter solution.
 pub fn Puzzle.revealed_habits(self) -> [Habit]? {
   if @best is none { none } else { @level.design.habits[..] }

@@ -161,7 +161,7 @@ fn typing_keys(edit current: Puzzle) {
   })
 
   if not current.is_solved()
-      and (ui.is_pressed(:tab, help: "other line") or ui.is_pressed(:up) or ui.is_pressed(:down)) {
+      and (ui.is_pressed(:tab, help: "switch") or ui.is_pressed(:up) or ui.is_pressed(:down)) {
     current.switch_lines()
   }
 

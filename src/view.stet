@@ -91,7 +91,7 @@ pub fn show(edit state: Game, columns: Int, rows: Int) {
 }
 
 fn play(edit state: Game) {
-  if state.current().is_solved() and ui.is_pressed(:enter, help: "next") { state.advance() }
+  if state.current().is_done() and ui.is_pressed(:enter, help: "next") { state.advance() }
 
   // A party's title has its number already.
   prefix = if state.series is :parties { "" } else { "{state.levels.selected + 1}. " }
