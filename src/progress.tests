@@ -1,4 +1,5 @@
 // These tests run the real main on a simulated machine, with a terminal for each game.
+import io
 import server/scenarios {
   HostProcess, becomes_true, main_host, power_loss, read_file, remove_file, run_command,
   set_disk_fault, start_command, wait, write_file,
@@ -353,5 +354,36 @@ test "Enter goes on from what was solved on another day, while its line is empty
       .lines()
       .first_where(line => line.contains("zoo"))
     expect row is some(line) and line.contains("★ solved in 22 keys")
+  })
+}
+
+test "quitting saves a score that couldn't be saved before" with scenarios {
+  (keys, exit_code) = each(("{escape}q", 0), ("{ctrl_c}", 130))
+  on_machine(() => {
+    write_file(folder, "in the way")
+    app = start_with("--party 2")
+    expect press(app, solution_of_party(2), "Solved").contains(warning)
+    remove_file(folder)
+    app.type_text(keys)
+    expect app.wait_for_exit(1s) == exit_code and next_menu().contains("1 of 300 solved")
+  })
+}
+
+test "quitting saves nothing over a damaged file" with scenarios {
+  on_machine(() => {
+    write_file(file, "junk")
+    app = start_with("--party 2")
+    press(app, solution_of_party(2), "Solved")
+    app.type_text("{escape}q")
+    expect app.wait_for_exit(1s) == 0 and read_file(file) == "junk"
+  })
+}
+
+test "with nothing unsaved, quitting makes no folder" with scenarios {
+  on_machine(() => {
+    app = start_with("")
+    app.type_text(each("q", ctrl_c))
+    expect app.wait_for_exit(1s) is not none
+    expect main_host().run_function(() => not io.exists("/state"))
   })
 }
