@@ -42,6 +42,11 @@ const time_to_stop = 5s
 
 // Takes over the terminal, runs the view until it ends, and then puts the terminal back.
 fn run_on_screen(edit app: Game, file: ScoreFile?) -> ui.Ending {
+  // A score is left unsaved only if saving was tried after her last key.
+  claim if succeeds and file is not none and not app.unsaved.is_empty() {
+    after ui.run returned _ { ScoreFile.save called }
+  }
+
   (ending, received) = terminal.full_screen(time_to_stop, screen => {
     with ScreenIo = screen.io(), Spelling = Speller {}, ScreenIo = Respelled {} {
       ui.run(edit app, keyboard.options, (edit draft, edit provider) => {

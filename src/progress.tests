@@ -387,3 +387,95 @@ test "with nothing unsaved, quitting makes no folder" with scenarios {
     expect main_host().run_function(() => not io.exists("/state"))
   })
 }
+
+type Obstacle = file_in_the_way | damaged_file | full_disk | failing_disk
+
+type WayOut =
+  | q_in_list
+  | q_in_menu
+  | ctrl_c_in_puzzle
+  | ctrl_c_on_find_line
+  | ctrl_c_in_small_window
+  | hangup
+
+// Ends a game that's in a party, and checks its exit code.
+fn leave(app: HostProcess, way: WayOut) {
+  if way is :ctrl_c_in_small_window { app.resize(80, 10) }
+  match way {
+    :q_in_list => app.type_text("{escape}q")
+    :q_in_menu => app.type_text("{escape}{escape}q")
+    :ctrl_c_in_puzzle | :ctrl_c_in_small_window => app.type_text(ctrl_c)
+    :ctrl_c_on_find_line => app.type_text("{escape}/{ctrl_c}")
+    :hangup => app.signal(:hup)
+  }
+
+  expect app.wait_for_exit(1s) == match way {
+    :q_in_list | :q_in_menu => 0
+    :hangup => 129
+    else => 130
+  }
+}
+
+test "however she leaves, her scores are kept if whatever stopped their saving has gone"
+    with scenarios {
+  (obstacle, has_gone, way) = (each(Obstacle.all), each(true, false), each(WayOut.all))
+  on_machine(() => {
+    app = start_with("--party 1")
+    match obstacle {
+      :file_in_the_way => write_file(folder, "in the way")
+      :damaged_file => write_file(file, "junk")
+      :full_disk => set_disk_fault(:full)
+      :failing_disk => set_disk_fault(:error)
+    }
+
+    press(app, "{solution_of_party(1)}\r", "Surprise party 2")
+    expect press(app, solution_of_party(2), "Solved").contains(warning)
+    if has_gone {
+      match obstacle {
+        :file_in_the_way => remove_file(folder)
+        :damaged_file => remove_file(file)
+        :full_disk | :failing_disk => set_disk_fault(:ok)
+      }
+    }
+
+    leave(app, way)
+    set_disk_fault(:ok)
+    expect next_menu().contains("parties: {if has_gone { 2 } else { 0 }} of 300 solved")
+    if obstacle is :damaged_file and not has_gone { expect read_file(file) == "junk" }
+  })
+}
+
+test "once her scores are saved, leaving writes nothing" with scenarios {
+  on_machine(() => {
+    app = start_with("--party 2")
+    press(app, solution_of_party(2), "Solved")
+    changes = main_host().edit_disk((edit disk) => disk.changes_tried)
+    leave(app, each(WayOut.all))
+    expect main_host().edit_disk((edit disk) => disk.changes_tried) == changes
+  })
+}
+
+test "quitting waits no longer for another game than a save does, and spoils none of its scores"
+    with scenarios {
+  is_resumed_in_time = each(true, false)
+  on_machine(() => {
+    (suspended, quitter) = (start_game(), start_with("--party 2"))
+    press(suspended, "\r{in_19}", "Solved in 19")
+    set_disk_fault(:slow(1s))
+    suspended.type_text("{ctrl_u}{in_17}")
+    _ = becomes_true(10s, () => main_host().edit_disk((edit disk) => disk.files.size > 1))
+    suspended.signal(:stop)
+    set_disk_fault(:ok)
+    expect press(quitter, solution_of_party(2), "Solved").contains(warning)
+
+    quitter.type_text("{escape}q")
+    wait(1s)
+    if is_resumed_in_time { suspended.signal(:cont) }
+    expect quitter.wait_for_exit(1100ms) == 0
+    suspended.signal(:cont)
+    press(suspended, "", "Solved in 17")
+    menu = next_menu()
+    expect menu.contains("★ solved in 17 keys")
+    expect menu.contains("parties: {if is_resumed_in_time { 1 } else { 0 }} of 300 solved")
+  })
+}
