@@ -68,6 +68,9 @@ A surprise party is a level, so all that's said of levels here holds for parties
 - If that file's path is longer than 640 bytes, the menu shows its last 640, since more can't fit.
 - While a score is unsaved, the solved screen and the menu say "Progress isn't being saved". Each
   solve tries again, even one that betters nothing. If that works, every warning goes.
+- Quitting tries once more to save any unsaved score, and so does a signal to stop, such as closing
+  the terminal. If that fails, the game ends just as it would have, and says nothing. With nothing
+  unsaved, it writes nothing.
 - An ordinary file where the folder should be counts as nothing saved, and not as damage. So does
   having neither XDG_STATE_HOME nor HOME. Either way, the warning comes with the first solve.
 - If the folder is deleted during a game, only the scores that are saved after that come back.

@@ -19,7 +19,7 @@ pub data Game {
   finder: Finder = Finder {},
   // The best scores from this run that haven't reached the file yet.
   unsaved: List<Score> = [],
-  // A level has just been solved, and main hasn't yet tried to save.
+  // A level has just been solved or the game is ending, and main hasn't yet tried to save.
   is_save_due: Bool = false,
   // The name of the file of scores, if it was damaged or couldn't be read at the start.
   unreadable_file: Text? = none,

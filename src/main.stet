@@ -48,7 +48,7 @@ fn run_on_screen(edit app: Game, file: ScoreFile?) -> ui.Ending {
   }
 
   (ending, received) = terminal.full_screen(time_to_stop, screen => {
-    with ScreenIo = screen.io(), Spelling = Speller {}, ScreenIo = Respelled {} {
+    ended_by = with ScreenIo = screen.io(), Spelling = Speller {}, ScreenIo = Respelled {} {
       ui.run(edit app, keyboard.options, (edit draft, edit provider) => {
         // Layout's size won't do, since a key can arrive before the news of a resize.
         (columns, rows) = screen.size()
@@ -58,6 +58,11 @@ fn run_on_screen(edit app: Game, file: ScoreFile?) -> ui.Ending {
         progress.save_if_due(edit draft, file)
       })
     }
+
+    // The keyboard is still raw here, so a second Ctrl-C can't cut this last try short.
+    app.is_save_due = true
+    progress.save_if_due(edit app, file)
+    ended_by
   })
 
   // If a signal stopped the program, it exits by that signal once main has returned.

@@ -11,7 +11,7 @@ pub fn resume(file: ScoreFile?) -> Game {
   Game.new(saved)
 }
 
-// Makes one try for each solve, with every score that's still unsaved.
+// Makes one try for each solve and one at the end, with every score that's still unsaved.
 pub fn save_if_due(edit state: Game, file: ScoreFile?) {
   claim state.levels == (old state).levels and state.parties == (old state).parties
   claim not state.is_save_due
