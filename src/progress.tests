@@ -479,3 +479,15 @@ test "quitting waits no longer for another game than a save does, and spoils non
     expect menu.contains("parties: {if is_resumed_in_time { 1 } else { 0 }} of 300 solved")
   })
 }
+
+test "an XDG_STATE_HOME that doesn't begin with / counts as not set" with scenarios {
+  settings: [Str] = ["HOME=/home/ada", each("XDG_STATE_HOME=~/.state", "XDG_STATE_HOME=state")]
+  scenarios.run(program.main, autostart: false, settings: settings, () => {
+    app = start_with("--party 2")
+    expect not press(app, solution_of_party(2), "Solved").contains(warning)
+    quit(app)
+    expect main_host().edit_disk((edit disk) => disk.files.keys())
+      == ["/home/ada/.local/state/gremlin/scores.json"]
+    expect next_menu().contains("1 of 300 solved")
+  })
+}
