@@ -491,3 +491,35 @@ test "an XDG_STATE_HOME that doesn't begin with / counts as not set" with scenar
     expect next_menu().contains("1 of 300 solved")
   })
 }
+
+// Each of these would name a different place from each folder that she starts in.
+const relative_folders: List<Text> = [
+  "state", "~", "~/.state", ".", "./state", "../state", " /state", "$HOME",
+]
+
+test "whatever the settings say, no score is read from or kept in the folder that she starts in"
+    with scenarios {
+  state_home = each(["", "/state"] + relative_folders)
+  home = each(["", "/home/ada"] + relative_folders)
+  expected: List<Text> = match (state_home[..], home[..]) {
+    ("/state", _) => [file]
+    (_, "/home/ada") => ["/home/ada/.local/state/gremlin/scores.json"]
+    else => []
+  }
+
+  settings: [Str] = ["XDG_STATE_HOME={state_home}", "HOME={home}"]
+  scenarios.run(program.main, autostart: false, settings: settings, () => {
+    // If the game read either of these, the menu would call it damaged.
+    decoys = ["state/gremlin/scores.json", "state/.local/state/gremlin/scores.json"]
+    for decoy in decoys { write_file(decoy, "junk") }
+    app = start_game()
+    expect not screen(app).contains("damaged")
+    expect press(app, "\r{in_17}", "Solved").contains(warning) == expected.is_empty()
+    quit(app)
+    expect main_host()
+        .edit_disk((edit disk) => disk.files.keys())
+        .filter(name => not decoys.has(name))
+      == expected
+    for decoy in decoys { expect read_file(decoy) == "junk" }
+  })
+}
