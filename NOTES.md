@@ -12,7 +12,7 @@ A surprise party is a level, so all that's said of levels here holds for parties
 6. The scratch line behaves just like the invitation, and nothing I do there touches the invitation.
 7. The gremlin never changes my text while the window is too small for me to see it.
 8. A score that has been saved is never lost or made worse, however the game ends and however many
-   are open.
+   are open. The folder that I start in makes no difference to where it's kept.
 9. A party's number always means the same invitation, habits, order and par, on any machine,
    whatever has been played or saved.
 10. Every party can be solved in par.
@@ -72,7 +72,7 @@ A surprise party is a level, so all that's said of levels here holds for parties
   the terminal. If that fails, the game ends just as it would have, and says nothing. With nothing
   unsaved, it writes nothing.
 - An ordinary file where the folder should be counts as nothing saved, and not as damage. So does
-  having neither XDG_STATE_HOME nor HOME. Either way, the warning comes with the first solve.
+  having neither an XDG_STATE_HOME nor a HOME that begins with /. Either way, the warning comes with the first solve.
 - If the folder is deleted during a game, only the scores that are saved after that come back.
 - A save waits up to two seconds for another game's, and then counts as one that failed.
 

@@ -9,7 +9,12 @@ pub type ScoreFile { folder: Path }
 pub fn ScoreFile.locate() -> ScoreFile? {
   chosen = settings.path("XDG_STATE_HOME/gremlin") catch _ { return none }
   usual = settings.path("HOME/.local/state/gremlin") catch _ { none }
-  ScoreFile { folder: try (chosen else usual) }
+  ScoreFile { folder: try (if_absolute(chosen) else if_absolute(usual)) }
+}
+
+// A relative path counts as not set, since it would depend on the folder that she starts in.
+fn if_absolute(folder: Path?) -> Path? {
+  if (try folder).display().starts_with("/") { folder } else { none }
 }
 
 pub fn ScoreFile.path(self) -> Path { "{@folder}/scores.json" }

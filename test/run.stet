@@ -1,9 +1,12 @@
 // Types into the built program, PROGRAM, on a terminal of its own, and checks what it draws.
 //
 // It solves the first level, is killed, and has to remember. Then it solves all of the parties, and
-// times them, and finds one. Whole screens are tested with a ui.Session.
+// times them, and finds one. Last, it starts in two folders. Whole screens are tested with a
+// ui.Session.
 import exec
+import io
 import net
+import system
 import tasks
 import extra/tui
 import /src/parties
@@ -16,7 +19,17 @@ fn wait_for(terminal: net.Conn, edit screen: tui.Pane, text: Str) {
   }
 }
 
+// Sets a variable to a name in the empty folder that the script starts in. This leaves the user's
+// own scores alone.
+fn set_to_own(variable: system.Setting, name: Str) -> exec.EnvVar {
+  exec.any_env(variable, "{io.real_path(".")}/{name}")
+}
+
 fn start(party: Int? = none) -> exec.Child {
+  start_in(".", [set_to_own("XDG_STATE_HOME", "state")], party)
+}
+
+fn start_in(folder: Path, settings: List<exec.EnvVar>, party: Int?) -> exec.Child {
   program = Env.get("PROGRAM") else panic("PROGRAM isn't set")
   options = exec.Start {
     input: :terminal,
@@ -24,8 +37,8 @@ fn start(party: Int? = none) -> exec.Child {
     rows: 24,
     columns: 80,
     input_permit: exec.any_input(),
-    // The script starts in an empty folder, so this leaves the user's own scores alone.
-    settings: [exec.EnvVar { name: "XDG_STATE_HOME", value: "state" }],
+    folder,
+    settings,
   }
 
   command: exec.Command = if party is some(number) {
@@ -71,7 +84,10 @@ fn come_back_and_quit() {
   terminal.add("\x1b".bytes)
   wait_for(terminal, edit screen, "1 of 12 solved")
   terminal.add("q".bytes)
+  wait_for_clean_end(child, terminal)
+}
 
+fn wait_for_clean_end(take child: exec.Child, terminal: net.Conn) {
   // Read to the end, since it can't end while the terminal's buffer is full.
   while tasks.limit_waits(10s, () => terminal.next()) is not none {}
   if not exec.wait_for_end(child) is :exited(0) { panic("it didn't end cleanly") }
@@ -135,10 +151,31 @@ fn find_among_solved_parties() {
   _ = take child
 }
 
+// Solves party 2 from one folder, and has to find its score from another.
+fn start_in_two_folders() {
+  for folder in ["home", "first", "second"] { io.make_folders("./{folder}") }
+  home = set_to_own("HOME", "home")
+  child = start_in("first", [home, exec.EnvVar { name: "XDG_STATE_HOME", value: "~/.state" }], 2)
+  terminal = Exec.stream(child, :input) else panic("it has no terminal")
+  var screen = tui.Pane.new(80, 24, 0)
+  wait_for(terminal, edit screen, "Surprise party 2")
+  terminal.add("{typed(parties.all()[1].design.solution)}\x1bq".bytes)
+  wait_for_clean_end(child, terminal)
+  if not io.list_names("first").is_empty() { panic("it wrote in the folder that it started in") }
+  if not io.exists("home/.local/state/gremlin/scores.json") { panic("it didn't save under HOME") }
+
+  later = start_in("second", [home, exec.EnvVar { name: "XDG_STATE_HOME", value: "state" }], none)
+  later_terminal = Exec.stream(later, :input) else panic("it has no terminal")
+  screen = tui.Pane.new(80, 24, 0)
+  wait_for(later_terminal, edit screen, "Surprise parties: 1 of 300 solved")
+  _ = take later
+}
+
 fn main() {
   solve_and_kill()
   come_back_and_quit()
   solve_every_party()
   start_with_every_party_solved()
   find_among_solved_parties()
+  start_in_two_folders()
 }
