@@ -55,6 +55,19 @@ test "the list stays still until the selection passes its edge" {
   expect sight(player.send(down)) == Sight { first: 134, last: 149, selected: 135 }
 }
 
+test "in a window of another size, she clicks on the list as it's shown there" {
+  var player = at_party_150()
+  expect sight(player.resize(80, 30)) == Sight { first: 135, last: 157, selected: 150 }
+  expect sight(player.send(click(27))) == Sight { first: 135, last: 157, selected: 157 }
+  expect sight(player.resize(80, 23)) == Sight { first: 142, last: 157, selected: 157 }
+  expect sight(player.send(click(5))) == Sight { first: 142, last: 157, selected: 142 }
+
+  // At the end of the list, a taller window has to show earlier rows.
+  player.send(typed("⇥"))
+  expect sight(player.resize(80, 30)) == Sight { first: 278, last: 300, selected: 300 }
+  expect sight(player.send(click(8))) == Sight { first: 278, last: 300, selected: 281 }
+}
+
 test "a page is a row less than the list shows, and the wheel moves by one" {
   var player = at_party_150()
   steps: List<(Text, Int)> = [
