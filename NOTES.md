@@ -21,7 +21,8 @@ A surprise party is a level, so all that's said of levels here holds for parties
 13. Nothing that I type on the Find line quits the game, opens a party or jumps to a number. Ctrl-C
     still quits.
 14. Apart from the limit in README.md, the same keys do the same thing however quickly I press them.
-15. A click on a party or a level selects that one, and leaves it under the pointer.
+15. A click on a party or a level selects that one, and leaves it under the pointer. The mouse does
+    nothing while the Find line is open, or the window is too small.
 
 ## Other rules that a player would notice
 - After a key, each habit has one turn, in order, and sees what the earlier ones did. Only the Smudger
@@ -72,7 +73,8 @@ A surprise party is a level, so all that's said of levels here holds for parties
   the terminal. If that fails, the game ends just as it would have, and says nothing. With nothing
   unsaved, it writes nothing.
 - An ordinary file where the folder should be counts as nothing saved, and not as damage. So does
-  having neither an XDG_STATE_HOME nor a HOME that begins with /. Either way, the warning comes with the first solve.
+  having neither an XDG_STATE_HOME nor a HOME that begins with /. Either way, the warning comes with
+  the first solve.
 - If the folder is deleted during a game, only the scores that are saved after that come back.
 - A save waits up to two seconds for another game's, and then counts as one that failed.
 
