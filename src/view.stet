@@ -50,11 +50,9 @@ spec fn tracks_unsaved_scores(before: Game, after: Game) -> Bool {
 // This runs again after every key or timer, so change the state only inside a handler, such as
 // `if ui.is_pressed(…)` or `if ui.every(…)`.
 pub fn show(edit state: Game, columns: Int, rows: Int) {
-  claim every series: Series {
-    keeps_levels_and_scores((old state).shelf(series), state.shelf(series))
-      and keeps_idle_puzzles(old state, state, series)
-  }
-
+  claim keeps_levels_and_scores((old state).levels, state.levels)
+  claim keeps_levels_and_scores((old state).parties, state.parties)
+  claim every series: Series { keeps_idle_puzzles(old state, state, series) }
   claim tracks_unsaved_scores(old state, state)
 
   // The puzzle in play can't be swapped for a fresh one, and only its own keys can take text away.
