@@ -2,7 +2,7 @@ import ./helpers { BusyKey, keys, picture, read_line }
 import ./line { Printable }
 import ./model
 
-fn typed(habits: [Habit], script: Str) -> Text { picture(play(habits, keys(script))) }
+fn picture_after(habits: [Habit], script: Str) -> Text { picture(play(habits, keys(script))) }
 
 // The round, the slot and the resulting line of each correction that one key sets off.
 fn chain(habits: [Habit], before: Str, script: Str) -> List<(Size, Size, Text)> {
@@ -11,15 +11,15 @@ fn chain(habits: [Habit], before: Str, script: Str) -> List<(Size, Size, Text)> 
 }
 
 test "the order of the habits decides what comes out" {
-  expect typed([:swapper, :texter], "at ta ") == "ta @ |"
-  expect typed([:texter, :swapper], "at ta ") == "@ at |"
-  expect typed([:snipper, :swapper], "helol ") == "hello |"
-  expect typed([:swapper, :snipper], "helol ") == "helo |"
+  expect picture_after([:swapper, :texter], "at ta ") == "ta @ |"
+  expect picture_after([:texter, :swapper], "at ta ") == "@ at |"
+  expect picture_after([:snipper, :swapper], "helol ") == "hello |"
+  expect picture_after([:swapper, :snipper], "helol ") == "helo |"
 }
 
 test "a habit sees what earlier habits did to the key" {
-  expect typed([:swapper, :hoarder], "ab ") == "ba|"
-  expect typed([:hoarder, :swapper], "ab ") == "ab|"
+  expect picture_after([:swapper, :hoarder], "ab ") == "ba|"
+  expect picture_after([:hoarder, :swapper], "ab ") == "ab|"
 }
 
 test "the Snipper goes by where a key was typed, even if it has been eaten or stolen" {

@@ -1,12 +1,12 @@
 import extra/tui
 import ./game { Game }
-import ./helpers { typed }
 import ./parties
 import ./player { Player }
 import ./scores { Score }
-
-const down = "\x1b[B"
-const escape = "\x1b"
+import ./typing {
+  backspace, click, ctrl_c, ctrl_u, delete, down, end, escape, home, left, page_down, page_up,
+  right, typed, up, wheel_down, wheel_up,
+}
 
 const all_parties = parties.all()
 
@@ -60,7 +60,7 @@ test "Backspace corrects the line, and Esc drops it" {
   var player = in_list()
   closed = player.send("/\r")
   expect selected(closed) == 1 and find_row(closed) is none
-  expect selected(player.send("/at sam'z\x7fs\r")) == 11
+  expect selected(player.send("/at sam'z{backspace}s\r")) == 11
   dropped = player.send("/puppy{down}{escape}")
   expect selected(dropped) == 11 and find_row(dropped) is none
   expect selected(player.send("/\r")) == 111
@@ -118,22 +118,22 @@ test "no other key, paste or use of the mouse changes the screen while the line 
   before = player.send("{each("1", "150", "300")}/zo")
   for other in [
     down,
-    "\x1b[A",
-    typed("←"),
-    typed("→"),
-    typed("⇤"),
-    typed("⇥"),
-    typed("⌦"),
-    "\x1b[5~",
-    "\x1b[6~",
+    up,
+    left,
+    right,
+    home,
+    end,
+    delete,
+    page_up,
+    page_down,
     "\t",
-    "\x15",
+    ctrl_u,
     "\x1b[113;3u",  // Alt-Q, from a terminal that tells it from Esc and q
     "é",
     "\x1b[200~q\r\x1b[201~",
-    "\x1b[<0;10;7M\x1b[<0;10;7m",
-    "\x1b[<64;10;7M",
-    "\x1b[<65;10;7M",
+    click(7),
+    wheel_up(7),
+    wheel_down(7),
   ] {
     expect player.send(other).runs() == before.runs()
   }
@@ -144,7 +144,7 @@ test "no other key, paste or use of the mouse changes the screen while the line 
 
 test "Ctrl-C quits while the line is open" {
   var player = in_list()
-  player.send("/q\x03")
+  player.send("/q{ctrl_c}")
   expect player.session.has_quit()
 }
 
@@ -161,19 +161,7 @@ test "the key that takes the message away does its usual job too" {
   var player = in_list(), twin = in_list()
   player.send("150/q42\r")
   twin.send("150x")
-  key = each(
-    down,
-    "\x1b[A",
-    "\x1b[5~",
-    "\x1b[6~",
-    typed("⇤"),
-    typed("⇥"),
-    "7",
-    "/",
-    "\r",
-    escape,
-    "q",
-  )
+  key = each(down, up, page_up, page_down, home, end, "7", "/", "\r", escape, "q")
   expect player.send(key).runs() == twin.send(key).runs()
   expect player.session.has_quit() == twin.session.has_quit()
 }
@@ -183,7 +171,7 @@ test "the message has the text as it was typed, and stays until a key" {
   message = `No party matches " Q/ 4 "`
   expect find_row(player.send("/zoo\r/ Q/ 4 \r")) == message
   expect find_row(player.wait(1m)) == message
-  clicked = player.send("\x1b[<0;10;7M\x1b[<0;10;7m")
+  clicked = player.send(click(7))
   expect find_row(clicked) == message and selected(clicked) == 3
 
   // That's the last text that she entered, even after a visit to the menu.
@@ -220,9 +208,9 @@ test "looking for a habit doesn't tell her which unsolved parties have it" {
   var player = in_list()
 
   // Party 3 has been played, and party 6 solved. Both have the Wedger, as does party 1.
-  player.send("3\rab\x7f{escape}")
+  player.send("3\rab{backspace}{escape}")
   expect find_row(player.send("/Wedger\r")) == `No party matches "Wedger"`
-  player.send("6\r{solution_of(6)}\x15{escape}")
+  player.send("6\r{solution_of(6)}{ctrl_u}{escape}")
   for from in [1, 6, 300] { expect selected(player.send("{from}/\r")) == 6 }
 }
 
@@ -251,10 +239,10 @@ const phrases: List<Text> = [
   "wedg",
   "Sh",
   "Jam and buttered buns",
-  "\x7f",
+  backspace,
   "\x08",
-  "\x1b[B",
-  "\x1b[H",
+  down,
+  home,
 ]
 
 data Search { phrases: List<u8>, is_entered: Bool }
@@ -274,7 +262,12 @@ test "whatever she types on the line, only the selection changes, and as the mod
     expect find_row(player.send("/")) == "Find:"
     for choice in search.phrases.first_items(search.phrases.size % 5) {
       phrase = phrases[choice % phrases.size]
-      if phrase is "\x7f" | "\x08" { _ = text.pop() } else if phrase[0] != 0x1b { text.add(phrase) }
+      if phrase == backspace or phrase == "\x08" {
+        _ = text.pop()
+      } else if phrase[0] != 0x1b {
+        text.add(phrase)
+      }
+
       text.truncate(24)
       frame = player.send(phrase)
       expect find_row(frame) == "Find: {text}".trim_end() and selected(frame) == number

@@ -35,21 +35,3 @@ pub fn level_with(order: [Habit]) -> Level {
 
   Level.verified(design) else panic("a habit changed 123")
 }
-
-// What a terminal sends for a key.
-pub table key_bytes(key: Key) -> Text {
-  :char(char) => "{Char(char)}"
-  :left       => "\x1b[D"
-  :right      => "\x1b[C"
-  :home       => "\x1b[H"
-  :end        => "\x1b[F"
-  :backspace  => "\x7f"
-  :delete     => "\x1b[3~"
-}
-
-// What a terminal sends for a script. Any other character, such as a Tab, is sent as it is.
-pub fn typed(script: Str) -> Text {
-  script.char_list()
-    .map(char => if parse_keys("{char}") is some([key]) { key_bytes(key) } else { "{char}" })
-    .join("")
-}

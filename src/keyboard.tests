@@ -2,10 +2,7 @@
 import random
 import server/scenarios { wait }
 import ./machine { on_machine, press, screen, start_with }
-
-const down = "\x1b[B"
-const escape = "\x1b"
-const ctrl_c = "\x03"
+import ./typing { click, ctrl_c, ctrl_z, delete, down, escape, page_down, wheel_down }
 
 test "Esc leaves a party, though the next keys come with it" with scenarios {
   on_machine(() => {
@@ -53,7 +50,7 @@ const openings: List<Text> = ["", "\r", "s", "s/zo", "s5\r"]
 
 // Every key that's one byte, apart from Ctrl-Z, which would suspend the game.
 const plain_keys: List<Text> =
-  List.filled_by(128, code => "{Char(u8(code))}").filter(key => key != "\x1a")
+  List.filled_by(128, code => "{Char(u8(code))}").filter(key => key != ctrl_z)
 
 const other_keys: List<Text> = [
   "\r",
@@ -64,12 +61,12 @@ const other_keys: List<Text> = [
   "é",
   down,
   "\x1bOA",
-  "\x1b[3~",
-  "\x1b[6~",
+  delete,
+  page_down,
   "\x1bOP",
   "\x1b[1;2P",
-  "\x1b[<0;10;12M\x1b[<0;10;12m",
-  "\x1b[<65;10;12M",
+  click(12),
+  wheel_down(12),
   "\x1b[200~4\x1bP4\x1b[201~",
 ]
 

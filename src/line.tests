@@ -1,25 +1,25 @@
 import ./helpers { keys, picture, read_line }
 
-fn typed(script: Str) -> Text {
+fn picture_after(script: Str) -> Text {
   var line = Line {}
   for key in keys(script) { line = line.after(key) }
   picture(line)
 }
 
 test "characters go in at the caret" {
-  expect typed("pary←t") == "part|y"
-  expect typed("art⇤p→→⇥y") == "party|"
+  expect picture_after("pary←t") == "part|y"
+  expect picture_after("art⇤p→→⇥y") == "party|"
 }
 
 test "Backspace and Delete remove the character on either side of the caret" {
-  expect typed("abc←⌫") == "a|c"
-  expect typed("abc←←⌦") == "a|c"
+  expect picture_after("abc←⌫") == "a|c"
+  expect picture_after("abc←←⌦") == "a|c"
 }
 
 test "keys do nothing at the ends of the line" {
-  expect typed("←→⇤⇥⌫⌦") == "|"
-  expect typed("ab→⌦") == "ab|"
-  expect typed("ab⇤←⌫") == "|ab"
+  expect picture_after("←→⇤⇥⌫⌦") == "|"
+  expect picture_after("ab→⌦") == "ab|"
+  expect picture_after("ab⇤←⌫") == "|ab"
 }
 
 test "the caret keeps its place in the text through a splice" {

@@ -1,8 +1,8 @@
 // Runs the real main on a simulated machine, with a terminal for each game.
 import extra/tui
 import server/scenarios { HostProcess, becomes_true, start_command, wait }
-import ./helpers { typed }
 import ./main as program
+import ./typing { typed }
 
 pub fn on_machine(story: fn()) {
   scenarios.run(program.main, autostart: false, settings: ["XDG_STATE_HOME=/state"], story)

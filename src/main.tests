@@ -3,6 +3,7 @@ import sockets { FakeSignals }
 import system { FakeEnv, FakeLog, FakeStdin, FakeStdout }
 import tasks
 import unix { FakeTerminal }
+import ./typing { backspace, ctrl_c, ctrl_u, ctrl_z, escape }
 
 with Env = FakeEnv.new(),
   Log = FakeLog.new(),
@@ -15,7 +16,7 @@ test "q quits from the menu, and the terminal is put back" {
   // If the q were lost, the program would rightly keep running.
   run_as_written()
   Stdin.after(1s, "\rCome ")
-  Stdin.after(2s, "\x1b")
+  Stdin.after(2s, escape)
   Stdin.after(3s, "q")
   expect main() == 0 and Terminal.mode is :normal
   expect Stdout.out.contains("Invitation")
@@ -23,7 +24,7 @@ test "q quits from the menu, and the terminal is put back" {
 
 test "Ctrl-C isn't a success" {
   run_as_written()
-  Stdin.after(1s, "\x03")
+  Stdin.after(1s, ctrl_c)
   expect main() == 130
 }
 
@@ -42,9 +43,9 @@ test "it says so if there's no terminal" {
 // A Session stays suspended for good, so the tests of the view can't try this.
 test "the game goes on after Ctrl-Z has suspended it in the menu" {
   run_as_written()
-  Stdin.after(1s, "\x1a")
+  Stdin.after(1s, ctrl_z)
   Stdin.after(2s, "\rCoem ot ym paryt!")
-  Stdin.after(3s, "\x03")
+  Stdin.after(3s, ctrl_c)
   expect main() == 130 and Stdout.out.contains("Swapper")
 }
 
@@ -52,9 +53,9 @@ test "the game goes on after Ctrl-Z has suspended it in the menu" {
 test "keys are ignored from the moment that the window is too small" {
   run_as_written()
   Stdin.after(1s, "\rCome")
-  Stdin.after(3s, each(" ", "x", "\x7f", "\x1a", "\x15"))
+  Stdin.after(3s, each(" ", "x", backspace, ctrl_z, ctrl_u))
   Stdin.after(5s, "abc")
-  Stdin.after(6s, "\x03")
+  Stdin.after(6s, ctrl_c)
   _ = tasks.all(
     () => main(),
     () => {
@@ -70,8 +71,8 @@ test "keys are ignored from the moment that the window is too small" {
 
 test "the Find line goes on after Ctrl-Z has suspended the game" {
   run_as_written()
-  Stdin.after(1s, "s/q4\x1a")
+  Stdin.after(1s, "s/q4{ctrl_z}")
   Stdin.after(2s, "2\r")
-  Stdin.after(3s, "\x03")
+  Stdin.after(3s, ctrl_c)
   expect main() == 130 and Stdout.out.contains(`No party matches "q42"`)
 }

@@ -4,10 +4,10 @@ import server/scenarios {
   HostProcess, becomes_true, main_host, power_loss, read_file, remove_file, run_command,
   set_disk_fault, start_command, wait, write_file,
 }
-import ./helpers { typed }
 import ./machine { on_machine, press, screen, start_with }
 import ./main as program
 import ./parties
+import ./typing { ctrl_c, ctrl_g, ctrl_u, down, escape, typed }
 
 const folder = "/state/gremlin"
 const file = "/state/gremlin/scores.json"
@@ -16,12 +16,6 @@ const warning = "Progress isn't being saved"
 const in_17 = "Coem ot ym paryt!"
 const in_19 = "x⌫Coem ot ym paryt!"
 const third_in_14 = "ADA⇤TEA WITH ⇤"
-
-// What the terminal sends for these keys.
-const down = "\x1b[B"
-const escape = "\x1b"
-const ctrl_c = "\x03"
-const ctrl_u = "\x15"
 
 fn start_game() -> HostProcess {
   app = start_command("", has_terminal: true)
@@ -291,7 +285,7 @@ test "--party opens the party that the list does, whatever else has been saved" 
 
     second = start_command("--party 42", has_terminal: true)
     press(second, "", "Surprise party 42")
-    for app in [first, second] { press(app, "\x07Puppet show←←⌫", "woke #3") }
+    for app in [first, second] { press(app, "{ctrl_g}Puppet show←←⌫", "woke #3") }
     wait(5s)
     expect screen(first) == screen(second)
 

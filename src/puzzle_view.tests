@@ -2,18 +2,14 @@ import random
 import ./editor
 import ./flashes
 import ./habits
-import ./helpers { BusyKey, key_bytes, level_with }
+import ./helpers { BusyKey, level_with }
 import ./ink { Ink, InkedLine }
 import ./level { Design, Level }
 import ./levels
 import ./player { Player }
-
-const left = "\x1b[D"
-const home = "\x1b[H"
-const delete = "\x1b[3~"
-const escape = "\x1b"
-const ctrl_u = "\x15"
-const ctrl_z = "\x1a"
+import ./typing {
+  backspace, ctrl_g, ctrl_u, ctrl_z, delete, end, escape, home, key_bytes, left, right, typed,
+}
 
 test "the screen shows the invitation, and what the gremlin makes of it" {
   var player = Player.on_level(1)
@@ -24,7 +20,7 @@ test "the screen shows the invitation, and what the gremlin makes of it" {
 
 test "the editing keys reach the line" {
   var player = Player.on_level(1)
-  expect player.send("abcd{left}\x7f{home}{delete}\x1b[Cx\x1b[Fy").text().contains("> bxdy")
+  expect player.send("abcd{left}{backspace}{home}{delete}{right}x{end}y").text().contains("> bxdy")
 }
 
 test "Tab goes to the scratch line, and Ctrl-U wipes it" {
@@ -265,7 +261,7 @@ test "both lines flash exactly where the model's ink is, on every level" {
 test "a key's earlier flash moves when its later correction shortens the line" {
   // The Swapper's flash is to the right of the twins that the Snipper then cuts.
   var player = Player.new(level_with([:swapper, :snipper]))
-  frame = player.send("axabc{home}\x1b[C{delete}\x1b[F ")
+  frame = player.send("axabc{home}{right}{delete}{end} ")
   expect frame.text().contains("> acb·") and flashing(frame) == [(margin + 1, "cb", :yellow)]
 }
 
@@ -324,7 +320,7 @@ test "a level's rules are hidden until its last key, and then stay on the screen
 
 test "Ctrl-Z takes back a key and its correction" {
   var player = Player.on_level(1)
-  frame = player.send("Come \x1a")
+  frame = player.send("Come {ctrl_z}")
   expect frame.text().contains("> Come ")
     and frame.text().contains("4 keys")
     and flashing(frame).is_empty()
@@ -337,35 +333,35 @@ test "undoing a key leaves the flashes of the corrections that still stand" {
 
   // The Smudger's flash is still waiting for the Snipper's when the x is undone.
   player = Player.on_level(11)
-  player.send("axar{left}{left}\x7f\x1b[Fix{ctrl_z}")
+  player.send("axar{left}{left}{backspace}{end}ix{ctrl_z}")
   expect flashing(player.wait(700ms)) == [(margin + 1, "n", :cyan)]
 }
 
 test "Backspace works whichever byte the terminal sends for it" {
   var player = Player.on_level(1)
-  expect player.send("abc\x7f\x08d").text().contains("> ad ")
+  expect player.send("abc{backspace}\x08d").text().contains("> ad ")
 }
 
 test "Ctrl-G shows the hint, which stays while she types, and hides it again" {
   var player = Player.on_level(each(1..=12))
   hint = copy player.current().level.design.hint else panic("it has no written hint")
   expect not player.send("").text().contains(hint)
-  expect player.send("\x07Come ").text().contains(hint)
-  expect not player.send("\x07").text().contains(hint)
+  expect player.send("{ctrl_g}Come ").text().contains(hint)
+  expect not player.send(ctrl_g).text().contains(hint)
 }
 
 test "with no written hint, Ctrl-G names half of the keys, or all once there's a score" {
   design = Design { ..levels.all[5].design, hint: none }
   var player = Player.new(Level.verified(design) else panic("no level"))
   expect not player.send("").text().contains("W e a r")
-  screen = player.send("\x07").text()
+  screen = player.send(ctrl_g).text()
   expect screen.contains("the first 6 of my 13 keys") and screen.contains("#1 ??? #2 ???")
   expect screen.lines()[2].trim().ends_with("  W e a r a t")
-  expect not player.send(helpers.typed(design.solution)).text().contains("W e a r")
+  expect not player.send(typed(design.solution)).text().contains("W e a r")
   screen_after = player.send(ctrl_u).text()
   expect screen_after.contains("all 13 keys")
   expect screen_after.lines()[2].trim().ends_with("  W e a r a t Left Backspace a a Backspace h a")
-  expect not player.send("\x07").text().contains("W e a r")
+  expect not player.send(ctrl_g).text().contains("W e a r")
 }
 
 test "every key that a solution could need can be typed at the terminal" {

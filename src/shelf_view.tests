@@ -2,19 +2,10 @@ import random
 import extra/term_ui as ui
 import extra/tui
 import ./game { Game, Series }
-import ./helpers { typed }
 import ./player { Player }
-
-const up = "\x1b[A"
-const down = "\x1b[B"
-const page_up = "\x1b[5~"
-const page_down = "\x1b[6~"
-const wheel_up = "\x1b[<64;10;19M"
-const wheel_down = "\x1b[<65;10;19M"
-const escape = "\x1b"
-
-// What a terminal sends for a click on this row of the screen, counting from 1.
-fn click(row: Int) -> Text { "\x1b[<0;10;{row}M\x1b[<0;10;{row}m" }
+import ./typing {
+  click, ctrl_u, down, end, escape, home, page_down, page_up, typed, up, wheel_down, wheel_up,
+}
 
 // The number of the level or party on this line of the screen.
 fn number_on(line: Str) -> Int? { (try line.strip_prefix("│")).words().first()?.to_int() }
@@ -63,7 +54,7 @@ test "in a window of another size, she clicks on the list as it's shown there" {
   expect sight(player.send(click(5))) == Sight { first: 142, last: 157, selected: 142 }
 
   // At the end of the list, a taller window has to show earlier rows.
-  player.send(typed("⇥"))
+  player.send(end)
   expect sight(player.resize(80, 30)) == Sight { first: 278, last: 300, selected: 300 }
   expect sight(player.send(click(8))) == Sight { first: 278, last: 300, selected: 281 }
 }
@@ -72,10 +63,10 @@ test "a page is a row less than the list shows, and the wheel moves by one" {
   var player = at_party_150()
   steps: List<(Text, Int)> = [
     (page_up, 135),
-    (wheel_up, 134),
+    (wheel_up(19), 134),
     (page_down, 149),
-    (wheel_down, 150),
-    ("\x1b[<65;10;2M", 150),  // The pointer is above the list.
+    (wheel_down(19), 150),
+    (wheel_down(2), 150),  // The pointer is above the list.
     ("295{page_down}{down}", 300),
     ("5{page_up}{up}", 1),
   ]
@@ -85,7 +76,7 @@ test "a page is a row less than the list shows, and the wheel moves by one" {
 
 test "a bar beside a long list shows how far it has scrolled" {
   var player = at_party_150()
-  for (keys, row) in [("", 11), (typed("⇤"), 4), (typed("⇥"), 19)] {
+  for (keys, row) in [("", 11), (home, 4), (end, 19)] {
     lines = player.send(keys).text().lines()
     expect lines.count(line => line.contains("┃")) == 1 and lines[row].ends_with("┃ │")
   }
@@ -108,7 +99,7 @@ test "whatever she does, a list moves only as far as it must, and a click stays 
   // The warning leaves too few rows for all the levels.
   var player = Player { state: Game { ..Game.new(), series, unreadable_file: "scores.json" } }
   var frame = player.resize(80, height)
-  moves = [up, up, down, down, page_up, page_down, wheel_up, wheel_down, typed("⇤"), typed("⇥")]
+  moves = [up, up, down, down, page_up, page_down, wheel_up(19), wheel_down(19), home, end]
   for _ in 0..80 {
     before = copy frame
     match rng.below(12) {
@@ -117,7 +108,7 @@ test "whatever she does, a list moves only as far as it must, and a click stays 
       5 if series is :parties => frame = player.send("/{["zoo", "tea", "q4"][rng.below(3)]}\r")
       6 => {
         // She solves it and goes on, which after the last one leads to the list.
-        player.send("\r\x15{typed(player.current().level.design.solution)}\r")
+        player.send("\r{ctrl_u}{typed(player.current().level.design.solution)}\r")
         frame = player.send(if player.state.is_playing { escape } else { "" })
       }
       7 => {

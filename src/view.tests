@@ -1,6 +1,6 @@
 import extra/tui
 import ./habits { Habit }
-import ./helpers { BusyKey, key_bytes, level_with, typed }
+import ./helpers { BusyKey, level_with }
 import ./keyboard
 import ./level { Level }
 import ./levels
@@ -10,9 +10,10 @@ import ./parties
 import ./player { Player }
 import ./scores { LevelId, Score }
 import ./shelf { Shelf }
-
-const down = "\x1b[B"
-const escape = "\x1b"
+import ./typing {
+  backspace, click, ctrl_c, ctrl_g, ctrl_u, ctrl_z, delete, down, end, escape, home, key_bytes,
+  left, page_down, right, typed, up,
+}
 
 const all_parties = parties.all()
 
@@ -51,7 +52,7 @@ test "Enter goes on only once the level is solved, and reveals nothing of the ne
 
 test "the menu shows the scores, with a star for par" {
   expect after_typing(["\rCoem ot ym paryt!", escape]).1.contains("★ solved in 17 keys, par 17")
-  expect after_typing(["\rx\x7fCoem ot ym paryt!", escape]).1.contains("✓ solved in 19 keys")
+  expect after_typing(["\rx{backspace}Coem ot ym paryt!", escape]).1.contains("✓ solved in 19 keys")
 }
 
 test "a level is as it was left after a visit to the menu" {
@@ -63,7 +64,7 @@ test "no keys and no size of screen break the game" (choices: List<u8>, columns:
   (least_columns, least_rows) = each((0, 0), (80, 23))
   size = (least_columns + columns % 100, least_rows + rows % 30)
   var state = Game.new(), session = ui.Session.new(size)
-  phrases = ["Coem ot ym paryt!", "ab ", "rri", "\x1b[D", "\x1b[H", "\x7f", down, "s", "29"]
+  phrases = ["Coem ot ym paryt!", "ab ", "rri", left, home, backspace, down, "s", "29"]
   for choice in choices.first_items(40) {
     _ = session.render((edit provider) => with ui.View = edit provider {
       show(edit state, size.0, size.1)
@@ -109,16 +110,16 @@ test "a flash on the scratch line is shown when a solved level is started again"
   var player = Player.on_level(7)
   expect sees_flash(edit player, "Housevvarrriirig", "rn")
   expect not sees_flash(edit player, "\trri\t!", "rn")
-  expect sees_flash(edit player, "\x15", "rn")
+  expect sees_flash(edit player, ctrl_u, "rn")
 }
 
 table Command  | bytes: Str {
   switch_lines | "\t"
-  hint         | "\x07"
-  undo         | "\x1a"
-  wipe         | "\x15"
+  hint         | ctrl_g
+  undo         | ctrl_z
+  wipe         | ctrl_u
   enter        | "\r"
-  leave        | "\x1b"
+  leave        | escape
 }
 
 // `answer` is all but the last key of the level's solution, and `finish` is that key.
@@ -290,7 +291,7 @@ fn notice(columns: Int, rows: Int) -> Text {
 
 test "a window that would hide the rules, the hint or a flash says that it's too small" {
   (columns, rows, number, script) =
-    each((120, 15, 12, "eriot!⇤Gr→rlirisG⌫o→ "), (120, 12, 12, "\x07"), (80, 7, 1, "\tab "))
+    each((120, 15, 12, "eriot!⇤Gr→rlirisG⌫o→ "), (120, 12, 12, ctrl_g), (80, 7, 1, "\tab "))
   var player = Player.on_level(number)
   player.resize(columns, rows)
   expect player.send(typed(script)).text().trim() == notice(columns, rows)
@@ -310,7 +311,7 @@ test "the menu waits for a window of 80 by 23" {
 test "the notice wraps in a narrow window, and Ctrl-C still quits" {
   var player = Player.on_level(1)
   expect player.resize(20, 7).text().words().list().join(" ") == notice(20, 7)
-  player.send("\x03")
+  player.send(ctrl_c)
   expect player.session.has_quit()
 }
 
@@ -328,7 +329,7 @@ test "a line and its flash wait while the window is too small" {
 test "the fullest screen fits in 80 by 23" {
   var player = Player.on_level(12)
   player.resize(80, 23)
-  frame = player.send(typed("eriot!⇤Gr→rlirisG⌫o→ \x15"))
+  frame = player.send(typed("eriot!⇤Gr→rlirisG⌫o→ {ctrl_u}"))
   expect frame.text().contains("Type: Gremlins too!") and frame.text().contains("Scratch line")
   expect_rules(frame, levels.all[11].design.habits)
 }
@@ -351,8 +352,8 @@ fn Move.bytes(self, played: Level) -> Text {
 
 // The rows above the notebook, which may give way. A window's height mustn't change them.
 fn rows_above_notebook(frame: tui.Frame) -> List<List<tui.Run>> {
-  end = frame.text().lines().find_where(row => row.contains("What happened")) else frame.rows
-  copy frame.runs()[..end]
+  end_row = frame.text().lines().find_where(row => row.contains("What happened")) else frame.rows
+  copy frame.runs()[..end_row]
 }
 
 // Her twin has a window with rows to spare, and sits still whenever hers is too small.
@@ -459,19 +460,18 @@ test "every warning fits in 80 by 23, on the fullest screens that have one" {
 test "a list that has scrolled is where she left it after a small window" {
   var player = Player { state: Game { ..Game.new(), unreadable_file: "scores.json" } }
   player.resize(80, 23)
-  before = player.send("{down.repeat(each(0, 10, 11))}{"\x1b[A".repeat(each(0, 4))}")
+  before = player.send("{down.repeat(each(0, 10, 11))}{up.repeat(each(0, 4))}")
   player.resize(80, 7)
   expect player.resize(80, 23).runs() == before.runs()
 }
 
 test "the list's own keys and the mouse choose a level" {
   var player = Player { state: Game.new() }
-  click_third = "\x1b[<0;10;12M\x1b[<0;10;12m"
   for (keys, title) in [
-    ("\x1b[F", "The guest list"),
-    ("\x1b[H", "A finishing touch"),
-    (click_third, "Don't look back"),
-    ("\x1b[6~", "The guest list"),
+    (end, "The guest list"),
+    (home, "A finishing touch"),
+    (click(12), "Don't look back"),
+    (page_down, "The guest list"),
   ] {
     expect ui.highlighted_text(player.send(keys)).contains(title)
   }
@@ -520,7 +520,7 @@ test "the list first opens at the lowest unsolved party, or at 1 if there's none
 
 test "Enter goes on from a solved party to the next number, or to the list after 300" {
   var player = Player { state: Game.new([score_for(all_parties[298])]) }
-  player.send("s\x1b[F\x1b[A\x1b[A\r")
+  player.send("s{end}{up}{up}\r")
   expect player.send("\r").text().contains("Surprise party 298")
   expect player.send("{solution_bytes(all_parties[297])}\r").text().contains("Surprise party 299")
   expect player.send("{solution_bytes(all_parties[298])}\r").text().contains("Surprise party 300")
@@ -593,7 +593,7 @@ test "every party resists typing it straight or backwards, and its solution earn
   backwards = invitation.char_list().reversed().map(char => "{char}⇤").join("")
 
   // A solve at any point would have left a score, and the rules with it.
-  expect_rules(player.send("{invitation}\x15{typed(backwards)}\x15"), [])
+  expect_rules(player.send("{invitation}{ctrl_u}{typed(backwards)}{ctrl_u}"), [])
   expect player.current().best is none
   expect_rules(player.send(solution_bytes(party)), party.design.habits)
   expect selected_row(player.send(escape))
@@ -603,16 +603,16 @@ test "every party resists typing it straight or backwards, and its solution earn
 // What a newcomer would send for each key that the hint names, going only by the screen.
 fn keys_in_hint(frame: tui.Frame) -> List<Text> {
   rows = frame.text().lines()
-  end = rows.find_where(row => row.contains("Habits, in order") or row.starts_with("╭"))
+  end_row = rows.find_where(row => row.contains("Habits, in order") or row.starts_with("╭"))
     else panic("nothing is below the hint")
-  rows[2..end].flat_map(row => row[13..].words().map(word => match word {
+  rows[2..end_row].flat_map(row => row[13..].words().map(word => match word {
     "Space" => " "
-    "Left" => typed("←")
-    "Right" => typed("→")
-    "Home" => typed("⇤")
-    "End" => typed("⇥")
-    "Backspace" => typed("⌫")
-    "Delete" => typed("⌦")
+    "Left" => left
+    "Right" => right
+    "Home" => home
+    "End" => end
+    "Backspace" => backspace
+    "Delete" => delete
     else => "{word}"
   }))
 }
@@ -621,18 +621,18 @@ test "at 80 by 23 every party's hint has half of its keys, and all of them once 
   var player = Player.on_party(each(1..=300))
   party = copy player.current().level
   player.resize(80, 23)
-  half = player.send("\x07")
+  half = player.send(ctrl_g)
   expect keys_in_hint(half) == party.solution[..party.par() / 2].map(key => key_bytes(key))
   expect half.text().count("???") == party.design.habits.size
   expect_rules(half, [])
 
-  whole = player.send("\x07{solution_bytes(party)}\x15\x07")
+  whole = player.send("{ctrl_g}{solution_bytes(party)}{ctrl_u}{ctrl_g}")
   expect keys_in_hint(whole).size == party.par()
   expect whole.text().contains("Type: {party.design.invitation} ")
   expect_rules(whole, party.design.habits)
   expect player.send(keys_in_hint(whole).join("")).text().contains("That's par.")
 
-  player.send("\x15")
+  player.send(ctrl_u)
   expect rows_above_notebook(whole) == rows_above_notebook(player.resize(80, 100))
 }
 
@@ -671,7 +671,7 @@ fn selections(presses: [Str]) -> List<Int> {
 }
 
 test "digits jump to a party's number" {
-  expect selections(["300", "\x1b[A", "3", "0", "1", down, "0", "0", "7"])
+  expect selections(["300", up, "3", "0", "1", down, "0", "0", "7"])
     == [300, 299, 3, 30, 1, 2, 2, 2, 7]
   for number in 1..=300 { expect selections(["{number}"]) == [number] }
 }
@@ -682,14 +682,13 @@ test "a 0 that would pass 300 is the leading 0 of a new number" {
 
 test "any other key ends the number, even one that does nothing" {
   alt_5 = "\x1b[53;3u"  // from a terminal that tells it from Esc and 5
-  other =
-    each("x", " ", "\t", "\x7f", "\x0c", "\x1b[D", "\x1b[F", alt_5, "é", "\x1b[200~5\x1b[201~")
+  other = each("x", " ", "\t", backspace, "\x0c", left, end, alt_5, "é", "\x1b[200~5\x1b[201~")
   expect selections(["4", other, "2"])[2] == 2
   expect selections(["4{other}2"]) == [2]
 }
 
 test "choosing a party with the mouse ends the number" {
-  expect selections(["4", "\x1b[<0;10;7M\x1b[<0;10;7m", "2"]) == [4, 3, 2]
+  expect selections(["4", click(7), "2"]) == [4, 3, 2]
 }
 
 test "a number waits while the window is too small" {
