@@ -1,14 +1,12 @@
 import extra/tui
 import ./game { Game }
-import ./parties
 import ./player { Player }
-import ./scores { Score }
+import ./samples { all_parties, nth_party, score_for, solution_of }
+import ./screens { selected_party, selected_row, squeezed }
 import ./typing {
   backspace, click, ctrl_c, ctrl_u, delete, down, end, escape, home, left, page_down, page_up,
   right, typed, up, wheel_down, wheel_up,
 }
-
-const all_parties = parties.all()
 
 // She's in the list of parties at 80 by 23, with nothing saved and party 1 selected.
 fn in_list() -> Player {
@@ -16,12 +14,6 @@ fn in_list() -> Player {
   player.resize(80, 23)
   player.send("s")
   player
-}
-
-// The number in the selected row. The list has to be on the screen.
-fn selected(frame: tui.Frame) -> Int? {
-  expect frame.text().contains("Surprise parties · ")
-  ui.highlighted_text(frame).words().first()?.to_int()
 }
 
 // The row of the screen that has the Find line or its message, if there is one.
@@ -32,58 +24,55 @@ fn find_row(frame: tui.Frame) -> Text? {
     .map(row => "{row.trim_end()}")
 }
 
-fn solution_of(number: Int) -> Text { typed(all_parties[number - 1].design.solution) }
-
 test "Enter selects the next match, and an empty line looks for it again" {
   var player = in_list()
-  rows = player.send("").text().lines().map(row => row.words().list().join(" "))
+  rows = player.send("").text().lines().map(row => squeezed(row))
   for start in [" 1 Coffee at noon ", " 2 Meet me at the zoo ", " 3 Dinner for two "] {
     expect rows.any(row => row.contains(start))
   }
 
   frame = player.send("/ZOO")
-  expect find_row(frame) == "Find: ZOO" and selected(frame) == 1
-  expect selected(player.send("\r")) == 2
-  for number in [102, 202, 2] { expect selected(player.send("/\r")) == number }
+  expect find_row(frame) == "Find: ZOO" and selected_party(frame) == 1
+  expect selected_party(player.send("\r")) == 2
+  for number in [102, 202, 2] { expect selected_party(player.send("/\r")) == number }
 }
 
 test "the list says that nothing matches until the next key" {
   var player = in_list()
-  expect selected(player.send("/q42")) == 1 and not player.session.has_quit()
+  expect selected_party(player.send("/q42")) == 1 and not player.session.has_quit()
   unmatched = player.send("\r")
-  expect selected(unmatched) == 1 and find_row(unmatched) == `No party matches "q42"`
+  expect selected_party(unmatched) == 1 and find_row(unmatched) == `No party matches "q42"`
   later = player.send(down)
-  expect selected(later) == 2 and find_row(later) is none
+  expect selected_party(later) == 2 and find_row(later) is none
 }
 
 test "Backspace corrects the line, and Esc drops it" {
   var player = in_list()
   closed = player.send("/\r")
-  expect selected(closed) == 1 and find_row(closed) is none
-  expect selected(player.send("/at sam'z{backspace}s\r")) == 11
+  expect selected_party(closed) == 1 and find_row(closed) is none
+  expect selected_party(player.send("/at sam'z{backspace}s\r")) == 11
   dropped = player.send("/puppy{down}{escape}")
-  expect selected(dropped) == 11 and find_row(dropped) is none
-  expect selected(player.send("/\r")) == 111
+  expect selected_party(dropped) == 11 and find_row(dropped) is none
+  expect selected_party(player.send("/\r")) == 111
 }
 
 test "a solved party is found by the name of a habit" {
   var player = in_list()
-  player.send("1\r{solution_of(1)}{escape}")
-  player.send("3\r{solution_of(3)}{escape}")
-  expect selected(player.send("1/Wedger\r")) == 3
-  expect selected(player.send("300")) == 300
-  expect selected(player.send("/hoard\r")) == 1
+  player.send("1\r{solution_of(nth_party(1))}{escape}")
+  player.send("3\r{solution_of(nth_party(3))}{escape}")
+  expect selected_party(player.send("1/Wedger\r")) == 3
+  expect selected_party(player.send("300")) == 300
+  expect selected_party(player.send("/hoard\r")) == 1
 }
 
 test "finding ends a typed number, and the longest invitation leaves room for a score" {
   var player = in_list()
-  expect selected(player.send("4/jam and\r")) == 65
-  expect selected(player.send("2")) == 2
+  expect selected_party(player.send("4/jam and\r")) == 65
+  expect selected_party(player.send("2")) == 2
 
   // These digits go on from the 2, and 265 has the same invitation as 65.
-  row = ui.highlighted_text(player.send("65\r{solution_of(265)}{escape}"))
-  expect row.words().list().join(" ")
-    == "265 Jam and buttered buns 2 habits ★ solved in 25 keys, par 25"
+  row = selected_row(player.send("65\r{solution_of(nth_party(265))}{escape}"))
+  expect row == "265 Jam and buttered buns 2 habits ★ solved in 25 keys, par 25"
 }
 
 test "the line holds 24 characters, and finding leaves a puzzle as it was" {
@@ -91,7 +80,7 @@ test "the line holds 24 characters, and finding leaves a puzzle as it was" {
   player.send("2\ra/b{escape}")
   expect find_row(player.send("/{"x".repeat(30)}")) == "Find: {"x".repeat(24)}"
   player.send(escape)
-  expect selected(player.send("/coffee\r")) == 101
+  expect selected_party(player.send("/coffee\r")) == 101
   screen = player.send("2\r").text()
   expect screen.contains("> a/b ") and screen.contains("· 3 keys ·")
 }
@@ -102,7 +91,7 @@ test "the row of keys mentions /, and lists the line's own keys while it's open"
     ("", "enter play / find escape menu q quit"),
     ("/", "enter find escape cancel"),
   ] {
-    expect player.send(keys).text().lines()[22].words().list().join(" ") == help
+    expect squeezed(player.send(keys).text().lines()[22]) == help
   }
 }
 
@@ -172,7 +161,7 @@ test "the message has the text as it was typed, and stays until a key" {
   expect find_row(player.send("/zoo\r/ Q/ 4 \r")) == message
   expect find_row(player.wait(1m)) == message
   clicked = player.send(click(7))
-  expect find_row(clicked) == message and selected(clicked) == 3
+  expect find_row(clicked) == message and selected_party(clicked) == 3
 
   // That's the last text that she entered, even after a visit to the menu.
   player.send(escape)
@@ -189,7 +178,7 @@ test "the line and the message wait while the window is too small" {
 
 test "the line and the message fit in 80 by 23 with every warning" {
   var player = in_list()
-  player.send("300\r{solution_of(300)}{escape}")
+  player.send("300\r{solution_of(nth_party(300))}{escape}")
 
   // This is how main leaves the game when it can't save.
   player.state.is_save_due = false
@@ -198,7 +187,7 @@ test "the line and the message fit in 80 by 23 with every warning" {
   text = "x".repeat(24)
   for (keys, row) in [("/{text}", "Find: {text}"), ("\r", "No party matches \"{text}\"")] {
     frame = player.send(keys)
-    expect find_row(frame) == row and selected(frame) == 300
+    expect find_row(frame) == row and selected_party(frame) == 300
     expect frame.text().contains("Progress isn't being saved")
     expect frame.text().replace("\n", "").contains(name)
   }
@@ -210,8 +199,8 @@ test "looking for a habit doesn't tell her which unsolved parties have it" {
   // Party 3 has been played, and party 6 solved. Both have the Wedger, as does party 1.
   player.send("3\rab{backspace}{escape}")
   expect find_row(player.send("/Wedger\r")) == `No party matches "Wedger"`
-  player.send("6\r{solution_of(6)}{ctrl_u}{escape}")
-  for from in [1, 6, 300] { expect selected(player.send("{from}/\r")) == 6 }
+  player.send("6\r{solution_of(nth_party(6))}{ctrl_u}{escape}")
+  for from in [1, 6, 300] { expect selected_party(player.send("{from}/\r")) == 6 }
 }
 
 // A plain model of one search, from the ticket's words and rule 5. It returns a party's number.
@@ -253,7 +242,7 @@ test "whatever she types on the line, only the selection changes, and as the mod
   searches: List<Search>,
 ) {
   solved = solved_at.first_items(20).map(at => Int(at % 300) + 1)
-  saved = solved.map(number => Score { level: scores.id_of(all_parties[number - 1]), keys: 50 })
+  saved = solved.map(number => score_for(nth_party(number), 50))
   var player = Player { state: Game.new(saved) }, number = Int(start % 300) + 1, last = ""
   player.send("s{number}\ra/b\tc{escape}")
   before = copy player.state
@@ -270,7 +259,7 @@ test "whatever she types on the line, only the selection changes, and as the mod
 
       text.truncate(24)
       frame = player.send(phrase)
-      expect find_row(frame) == "Find: {text}".trim_end() and selected(frame) == number
+      expect find_row(frame) == "Find: {text}".trim_end() and selected_party(frame) == number
     }
 
     if search.is_entered and text != "" { last = text }
@@ -283,7 +272,7 @@ test "whatever she types on the line, only the selection changes, and as the mod
     }
 
     closed = player.send(if search.is_entered { "\r" } else { escape })
-    expect selected(closed) == number and find_row(closed) == message
+    expect selected_party(closed) == number and find_row(closed) == message
     expect player.state.parties.puzzles == before.parties.puzzles
     expect player.state.levels == before.levels and not player.session.has_quit()
   }

@@ -6,7 +6,7 @@ import server/scenarios {
 }
 import ./machine { on_machine, press, screen, start_with }
 import ./main as program
-import ./parties
+import ./samples { nth_party, solution_of }
 import ./typing { ctrl_c, ctrl_g, ctrl_u, down, escape, typed }
 
 const folder = "/state/gremlin"
@@ -213,16 +213,12 @@ test "a signal in the middle of a save lets it finish" with scenarios {
   })
 }
 
-const all_parties = parties.all()
-
-fn solution_of_party(number: Int) -> Text { all_parties[number - 1].design.solution }
-
 test "parties' scores outlast a kill, and belong to no other party or level" with scenarios {
   on_machine(() => {
     first = start_game()
-    press(first, "s\r{solution_of_party(1)}", "Solved")
+    press(first, "s\r{solution_of(nth_party(1))}", "Solved")
     press(first, escape, "1 of 300")
-    press(first, "{down}{down}\r{solution_of_party(3)}", "Solved")
+    press(first, "{down}{down}\r{solution_of(nth_party(3))}", "Solved")
     first.signal(:kill)
 
     second = start_game()
@@ -234,7 +230,7 @@ test "parties' scores outlast a kill, and belong to no other party or level" wit
     expect press(second, "⇤\r", "Surprise party 1").contains("#1 Wedger")
     press(second, escape, "escape menu")
 
-    expect all_parties[100].design.invitation == all_parties[0].design.invitation
+    expect nth_party(101).design.invitation == nth_party(1).design.invitation
     expect press(second, "{down.repeat(100)}\r", "Surprise party 101").contains("#1 ???")
   })
 }
@@ -247,7 +243,7 @@ test "what was saved before there were parties still counts beside them" with sc
     )
 
     app = start_game()
-    press(app, "s⇥\r{solution_of_party(300)}", "Solved")
+    press(app, "s⇥\r{solution_of(nth_party(300))}", "Solved")
     press(app, "\r", "Surprise parties · 1 of 300 solved")
     quit(app)
     menu = next_menu()
@@ -259,9 +255,9 @@ test "games that solve parties and a level at the same moment keep every best sc
     with scenarios {
   on_machine(() => {
     scripts = [
-      "s\r{solution_of_party(1)}",
-      "s\rx⌫{solution_of_party(1)}",
-      "s⇥\r{solution_of_party(300)}",
+      "s\r{solution_of(nth_party(1))}",
+      "s\rx⌫{solution_of(nth_party(1))}",
+      "s⇥\r{solution_of(nth_party(300))}",
       "\r{in_17}",
     ]
     apps = scripts.map(_ => start_game())
@@ -270,7 +266,7 @@ test "games that solve parties and a level at the same moment keep every best sc
 
     later = start_game()
     expect press(later, "", "1 of 12 solved").contains("Surprise parties: 2 of 300 solved")
-    press(later, "s", "★ solved in {all_parties[0].par()} keys")
+    press(later, "s", "★ solved in {nth_party(1).par()} keys")
   })
 }
 
@@ -281,7 +277,7 @@ test "--party opens the party that the list does, whatever else has been saved" 
     other = start_game()
     press(other, "\r{in_17}", "Solved")
     press(other, escape, "Levels")
-    press(other, "s41\r{solution_of_party(41)}", "Solved")
+    press(other, "s41\r{solution_of(nth_party(41))}", "Solved")
 
     second = start_command("--party 42", has_terminal: true)
     press(second, "", "Surprise party 42")
@@ -328,14 +324,14 @@ fn settled(app: HostProcess, script: Str) -> Text {
 test "Enter goes on from what was solved on another day, while its line is empty" with scenarios {
   on_machine(() => {
     earlier = start_with("--party 2")
-    press(earlier, solution_of_party(2), "Solved")
-    press(earlier, "{escape}300\r{solution_of_party(300)}\r", "2 of 300 solved")
+    press(earlier, solution_of(nth_party(2)), "Solved")
+    press(earlier, "{escape}300\r{solution_of(nth_party(300))}\r", "2 of 300 solved")
     press(earlier, "{escape}\r{in_17}", "Solved in 17")
     quit(earlier)
 
     app = start_with("--party 1")
     expect settled(app, "\r").contains("Surprise party 1")
-    press(app, "{solution_of_party(1)}\r", "Surprise party 2")
+    press(app, "{solution_of(nth_party(1))}\r", "Surprise party 2")
     trying = settled(app, "a\r")
     expect trying.contains("Surprise party 2") and trying.contains("· 1 key ·")
     press(app, "{ctrl_u}\r", "Surprise party 3")
@@ -356,7 +352,7 @@ test "quitting saves a score that couldn't be saved before" with scenarios {
   on_machine(() => {
     write_file(folder, "in the way")
     app = start_with("--party 2")
-    expect press(app, solution_of_party(2), "Solved").contains(warning)
+    expect press(app, solution_of(nth_party(2)), "Solved").contains(warning)
     remove_file(folder)
     app.type_text(keys)
     expect app.wait_for_exit(1s) == exit_code and next_menu().contains("1 of 300 solved")
@@ -367,7 +363,7 @@ test "quitting saves nothing over a damaged file" with scenarios {
   on_machine(() => {
     write_file(file, "junk")
     app = start_with("--party 2")
-    press(app, solution_of_party(2), "Solved")
+    press(app, solution_of(nth_party(2)), "Solved")
     app.type_text("{escape}q")
     expect app.wait_for_exit(1s) == 0 and read_file(file) == "junk"
   })
@@ -422,8 +418,8 @@ test "however she leaves, her scores are kept if whatever stopped their saving h
       :failing_disk => set_disk_fault(:error)
     }
 
-    press(app, "{solution_of_party(1)}\r", "Surprise party 2")
-    expect press(app, solution_of_party(2), "Solved").contains(warning)
+    press(app, "{solution_of(nth_party(1))}\r", "Surprise party 2")
+    expect press(app, solution_of(nth_party(2)), "Solved").contains(warning)
     if has_gone {
       match obstacle {
         :file_in_the_way => remove_file(folder)
@@ -442,7 +438,7 @@ test "however she leaves, her scores are kept if whatever stopped their saving h
 test "once her scores are saved, leaving writes nothing" with scenarios {
   on_machine(() => {
     app = start_with("--party 2")
-    press(app, solution_of_party(2), "Solved")
+    press(app, solution_of(nth_party(2)), "Solved")
     changes = main_host().edit_disk((edit disk) => disk.changes_tried)
     leave(app, each(WayOut.all))
     expect main_host().edit_disk((edit disk) => disk.changes_tried) == changes
@@ -460,7 +456,7 @@ test "quitting waits no longer for another game than a save does, and spoils non
     _ = becomes_true(10s, () => main_host().edit_disk((edit disk) => disk.files.size > 1))
     suspended.signal(:stop)
     set_disk_fault(:ok)
-    expect press(quitter, solution_of_party(2), "Solved").contains(warning)
+    expect press(quitter, solution_of(nth_party(2)), "Solved").contains(warning)
 
     quitter.type_text("{escape}q")
     wait(1s)
@@ -478,7 +474,7 @@ test "an XDG_STATE_HOME that doesn't begin with / counts as not set" with scenar
   settings: [Str] = ["HOME=/home/ada", each("XDG_STATE_HOME=~/.state", "XDG_STATE_HOME=state")]
   scenarios.run(program.main, autostart: false, settings: settings, () => {
     app = start_with("--party 2")
-    expect not press(app, solution_of_party(2), "Solved").contains(warning)
+    expect not press(app, solution_of(nth_party(2)), "Solved").contains(warning)
     quit(app)
     expect main_host().edit_disk((edit disk) => disk.files.keys())
       == ["/home/ada/.local/state/gremlin/scores.json"]

@@ -7,6 +7,7 @@ import ./ink { Ink, InkedLine }
 import ./level { Design, Level }
 import ./levels
 import ./player { Player }
+import ./screens { squeezed }
 import ./typing {
   backspace, ctrl_g, ctrl_u, ctrl_z, delete, end, escape, home, key_bytes, left, right, typed,
 }
@@ -269,7 +270,7 @@ test "the notebook lists each step of a chain, with its key and its habit's numb
   var player = Player.on_level(7)
   player.send("Warmri")
   rows = player.wait(1m).text().lines().filter(row => row.contains("woke"))
-  expect rows.map(row => row.words().list().join(" ")) == [
+  expect rows.map(row => squeezed(row)) == [
     "│ invitation m woke #1 Warm → War │",
     "│ invitation i woke #2 Warri → Warn │",
     "│ invitation i woke #2 Warn → Wam │",
@@ -280,7 +281,7 @@ test "each row of the notebook says which line it happened on, wherever she is n
   var player = Player.on_level(1)
   rows =
     player.send("Come \tab {each("", "\t")}").text().lines().filter(row => row.contains("woke"))
-  expect rows.map(row => row.words().list().join(" "))
+  expect rows.map(row => squeezed(row))
     == ["│ invitation Space woke #1 Come· → Coem· │", "│ scratch line Space woke #1 ab· → ba· │"]
 }
 

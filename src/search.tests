@@ -1,14 +1,8 @@
 import ./habits { Habit }
-import ./parties
-import ./scores { Score }
-
-const all_parties = parties.all()
+import ./samples { all_parties, nth_party, score_for }
 
 fn shelf_with(solved: [Int]) -> Shelf {
-  Shelf.new(all_parties, solved.map(number => Score {
-    level: scores.id_of(all_parties[number - 1]),
-    keys: 50,
-  }))
+  Shelf.new(all_parties, solved.map(number => score_for(nth_party(number), 50)))
 }
 
 // The number of the party that's found, starting from the one with this number.
@@ -25,7 +19,7 @@ test "the search starts after the selected party, and goes round" {
 test "the selected party is tried last" {
   from = each(1, 300)
   shelf = shelf_with([from])
-  expect found(shelf, from, all_parties[from - 1].design.habits[0].title) == from
+  expect found(shelf, from, nth_party(from).design.habits[0].title) == from
 }
 
 test "case doesn't matter, and spaces count" {
@@ -44,7 +38,7 @@ test "a habit's name finds the solved parties that have it, and no others" {
   expect found(shelf_with([]), 1, habit.title) is none
 
   solved = [1, 3, 65, 150, 299, 300]
-  wanted = solved.filter(number => all_parties[number - 1].design.habits.has(habit))
+  wanted = solved.filter(number => nth_party(number).design.habits.has(habit))
   shelf = shelf_with(solved)
   for from in 1..=300 {
     expect found(shelf, from, habit.title)

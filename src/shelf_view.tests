@@ -1,10 +1,11 @@
 import random
-import extra/term_ui as ui
 import extra/tui
 import ./game { Game, Series }
 import ./player { Player }
+import ./samples { solution_of }
+import ./screens { selected_number }
 import ./typing {
-  click, ctrl_u, down, end, escape, home, page_down, page_up, typed, up, wheel_down, wheel_up,
+  click, ctrl_u, down, end, escape, home, page_down, page_up, up, wheel_down, wheel_up,
 }
 
 // The number of the level or party on this line of the screen.
@@ -16,11 +17,7 @@ data Sight { first: Int, last: Int, selected: Int }
 fn sight(frame: tui.Frame) -> Sight {
   numbers = frame.text().lines().filter_map(line => number_on(line))
   expect numbers == List.filled_by(numbers.size, at => numbers[0] + at)
-  Sight {
-    first: numbers[0],
-    last: numbers[numbers.size - 1],
-    selected: ui.highlighted_text(frame).words().first()?.to_int() else panic("none is selected"),
-  }
+  Sight { first: numbers[0], last: numbers[numbers.size - 1], selected: selected_number(frame) }
 }
 
 fn at_party_150() -> Player {
@@ -108,7 +105,7 @@ test "whatever she does, a list moves only as far as it must, and a click stays 
       5 if series is :parties => frame = player.send("/{["zoo", "tea", "q4"][rng.below(3)]}\r")
       6 => {
         // She solves it and goes on, which after the last one leads to the list.
-        player.send("\r{ctrl_u}{typed(player.current().level.design.solution)}\r")
+        player.send("\r{ctrl_u}{solution_of(player.current().level)}\r")
         frame = player.send(if player.state.is_playing { escape } else { "" })
       }
       7 => {

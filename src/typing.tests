@@ -34,6 +34,8 @@ pub table key_bytes(key: Key) -> Text {
   :delete     => delete
 }
 
+pub fn keys_bytes(keys: [Key]) -> Text { keys.map(key => key_bytes(key)).join("") }
+
 // What a terminal sends for a script. Any other character, such as a Tab, is sent as it is.
 pub fn typed(script: Str) -> Text {
   script.char_list()

@@ -6,16 +6,15 @@ import ./level { Level }
 import ./levels
 import ./line { Key, Line }
 import ./model
-import ./parties
 import ./player { Player }
+import ./samples { all_parties, nth_party, score_for, solution_of }
 import ./scores { LevelId, Score }
+import ./screens { selected_party, selected_row, squeezed }
 import ./shelf { Shelf }
 import ./typing {
   backspace, click, ctrl_c, ctrl_g, ctrl_u, ctrl_z, delete, down, end, escape, home, key_bytes,
-  left, page_down, right, typed, up,
+  keys_bytes, left, page_down, right, typed, up,
 }
-
-const all_parties = parties.all()
 
 // The game and its screen after these groups of keys.
 fn after_typing(groups: [Str]) -> (Game, Text) {
@@ -188,7 +187,7 @@ fn expect_rules_only_when_solved(first: Size, moves: [Move]) -> ignorable Size {
     // game.
     if not is_playing and (not keys.is_empty() or move is :command(:undo)) { continue }
     for key in keys { progress[at].press(played, key) }
-    var bytes = keys.map(key => key_bytes(key)).join("")
+    var bytes = keys_bytes(keys)
     if move is :command(command) {
       bytes = command.bytes
       if not is_playing {
@@ -310,7 +309,7 @@ test "the menu waits for a window of 80 by 23" {
 
 test "the notice wraps in a narrow window, and Ctrl-C still quits" {
   var player = Player.on_level(1)
-  expect player.resize(20, 7).text().words().list().join(" ") == notice(20, 7)
+  expect squeezed(player.resize(20, 7).text()) == notice(20, 7)
   player.send(ctrl_c)
   expect player.session.has_quit()
 }
@@ -345,7 +344,7 @@ fn Move.bytes(self, played: Level) -> Text {
   match self {
     :press(busy) => key_bytes(busy.key())
     :command(command) => "{command.bytes}"
-    :answer => played.solution[..played.par() - 1].map(key => key_bytes(key)).join("")
+    :answer => keys_bytes(played.solution[..played.par() - 1])
     :finish => key_bytes(played.solution[played.par() - 1])
   }
 }
@@ -397,9 +396,7 @@ test "in any window, she sees all that she needs, or else the game waits and say
 test "a saved score shows in the menu, and its level opens empty with its rules" {
   at = each(0..levels.all.size)
   solved = levels.all[at]
-  var player = Player {
-    state: Game.new([Score { level: scores.id_of(solved), keys: solved.par() }]),
-  }
+  var player = Player { state: Game.new([score_for(solved)]) }
 
   screen = player.send(down.repeat(at)).text()
   expect screen.contains("1 of 12 solved")
@@ -477,13 +474,6 @@ test "the list's own keys and the mouse choose a level" {
   }
 }
 
-// The words of the selected row in a list.
-fn selected_row(frame: tui.Frame) -> Text { ui.highlighted_text(frame).words().list().join(" ") }
-
-fn score_for(solved: Level) -> Score { Score { level: scores.id_of(solved), keys: solved.par() } }
-
-fn solution_bytes(solved: Level) -> Text { solved.solution.map(key => key_bytes(key)).join("") }
-
 test "s opens the list of parties, where Enter plays, Esc goes back and q quits" {
   var player = Player { state: Game.new() }
   menu_text = player.send("").text()
@@ -511,21 +501,21 @@ test "s opens the list of parties, where Enter plays, Esc goes back and q quits"
 test "the list first opens at the lowest unsolved party, or at 1 if there's none" {
   (solved_count, number, habits) =
     each((0, 1, 2), (1, 2, 3), (40, 41, 3), (299, 300, 4), (300, 1, 2))
-  saved = all_parties[..solved_count].map(party => score_for(party)) + [score_for(all_parties[99])]
+  saved = all_parties[..solved_count].map(party => score_for(party)) + [score_for(nth_party(100))]
   var player = Player { state: Game.new(saved) }
   expect player.send("").text().contains("Levels · 0 of 12 solved")
   expect selected_row(player.send("s"))
-    .starts_with("{number} {all_parties[number - 1].design.invitation} {habits} habits")
+    .starts_with("{number} {nth_party(number).design.invitation} {habits} habits")
 }
 
 test "Enter goes on from a solved party to the next number, or to the list after 300" {
-  var player = Player { state: Game.new([score_for(all_parties[298])]) }
+  var player = Player { state: Game.new([score_for(nth_party(299))]) }
   player.send("s{end}{up}{up}\r")
   expect player.send("\r").text().contains("Surprise party 298")
-  expect player.send("{solution_bytes(all_parties[297])}\r").text().contains("Surprise party 299")
-  expect player.send("{solution_bytes(all_parties[298])}\r").text().contains("Surprise party 300")
-  frame = player.send("{solution_bytes(all_parties[299])}\r")
-  expect selected_row(frame).starts_with("300 {all_parties[299].design.invitation} 4 habits ★")
+  expect player.send("{solution_of(nth_party(298))}\r").text().contains("Surprise party 299")
+  expect player.send("{solution_of(nth_party(299))}\r").text().contains("Surprise party 300")
+  frame = player.send("{solution_of(nth_party(300))}\r")
+  expect selected_row(frame).starts_with("300 {nth_party(300).design.invitation} 4 habits ★")
     and frame.text().contains("3 of 300")
 }
 
@@ -574,7 +564,7 @@ test "solving a level or a party scores no other, and shows no other's rules" {
   (series, number) = (each(Series.all), each(1, 12))
   var player = if series is :parties { Player.on_party(number) } else { Player.on_level(number) }
   solved = copy player.current().level
-  expect_rules(player.send(solution_bytes(solved)), solved.design.habits)
+  expect_rules(player.send(solution_of(solved)), solved.design.habits)
 
   // The same has to hold at the next start.
   expect player.state.unsaved == [score_for(solved)]
@@ -588,14 +578,14 @@ test "solving a level or a party scores no other, and shows no other's rules" {
 test "every party resists typing it straight or backwards, and its solution earns a star" {
   number = each(1..=300)
   var player = Player.on_party(number)
-  party = all_parties[number - 1]
+  party = nth_party(number)
   invitation = party.design.invitation
   backwards = invitation.char_list().reversed().map(char => "{char}⇤").join("")
 
   // A solve at any point would have left a score, and the rules with it.
   expect_rules(player.send("{invitation}{ctrl_u}{typed(backwards)}{ctrl_u}"), [])
   expect player.current().best is none
-  expect_rules(player.send(solution_bytes(party)), party.design.habits)
+  expect_rules(player.send(solution_of(party)), party.design.habits)
   expect selected_row(player.send(escape))
     == "{number} {invitation} {party.design.habits.size} habits ★ solved in {party.par()} keys, par {party.par()}"
 }
@@ -626,7 +616,7 @@ test "at 80 by 23 every party's hint has half of its keys, and all of them once 
   expect half.text().count("???") == party.design.habits.size
   expect_rules(half, [])
 
-  whole = player.send("{ctrl_g}{solution_bytes(party)}{ctrl_u}{ctrl_g}")
+  whole = player.send("{ctrl_g}{solution_of(party)}{ctrl_u}{ctrl_g}")
   expect keys_in_hint(whole).size == party.par()
   expect whole.text().contains("Type: {party.design.invitation} ")
   expect_rules(whole, party.design.habits)
@@ -639,7 +629,7 @@ test "at 80 by 23 every party's hint has half of its keys, and all of them once 
 test "the list of parties has the menu's warnings, even at 80 by 23" {
   var player = Player.on_party(300)
   player.resize(80, 23)
-  player.send(solution_bytes(all_parties[299]))
+  player.send(solution_of(nth_party(300)))
 
   // This is how main leaves the game when it can't save.
   player.state.is_save_due = false
@@ -662,10 +652,7 @@ test "the menu has room for both counts and all twelve levels, even once they're
 fn selections(presses: [Str]) -> List<Int> {
   var player = Player { state: Game.new() }, numbers = List<Int>()
   player.send("s")
-  for keys in presses {
-    number = selected_row(player.send(keys)).cut(' ').0.to_int() else panic("none is selected")
-    numbers.push(number)
-  }
+  for keys in presses { numbers.push(selected_party(player.send(keys))) }
 
   numbers
 }
@@ -724,9 +711,7 @@ test "a level and a party are each as she left them, and so is the menu" {
 test "at 80 by 23 every party's row has all of its invitation and its score" {
   // Nobody lives to press a key more often than this.
   (keys, mark) = each((10, "★"), (99_999_999_999, "✓"))
-  var player = Player {
-    state: Game.new(all_parties.map(party => Score { level: scores.id_of(party), keys })),
-  }
+  var player = Player { state: Game.new(all_parties.map(party => score_for(party, keys))) }
 
   player.resize(80, 23)
   for at, party in all_parties {
