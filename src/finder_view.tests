@@ -1,19 +1,10 @@
 import extra/tui
-import ./game { Game }
 import ./player { Player }
 import ./samples { all_parties, nth_party, score_for, solution_of }
 import ./screens { selected_party, selected_row, squeezed }
 import ./typing {
   backspace, click, ctrl_c, ctrl_u, delete, down, end, escape, home, left, page_down, page_up,
   right, typed, up, wheel_down, wheel_up,
-}
-
-// She's in the list of parties at 80 by 23, with nothing saved and party 1 selected.
-fn in_list() -> Player {
-  var player = Player { state: Game.new() }
-  player.resize(80, 23)
-  player.send("s")
-  player
 }
 
 // The row of the screen that has the Find line or its message, if there is one.
@@ -25,7 +16,7 @@ fn find_row(frame: tui.Frame) -> Text? {
 }
 
 test "Enter selects the next match, and an empty line looks for it again" {
-  var player = in_list()
+  var player = Player.in_list()
   rows = player.send("").text().lines().map(row => squeezed(row))
   for start in [" 1 Coffee at noon ", " 2 Meet me at the zoo ", " 3 Dinner for two "] {
     expect rows.any(row => row.contains(start))
@@ -38,7 +29,7 @@ test "Enter selects the next match, and an empty line looks for it again" {
 }
 
 test "the list says that nothing matches until the next key" {
-  var player = in_list()
+  var player = Player.in_list()
   expect selected_party(player.send("/q42")) == 1 and not player.session.has_quit()
   unmatched = player.send("\r")
   expect selected_party(unmatched) == 1 and find_row(unmatched) == `No party matches "q42"`
@@ -47,7 +38,7 @@ test "the list says that nothing matches until the next key" {
 }
 
 test "Backspace corrects the line, and Esc drops it" {
-  var player = in_list()
+  var player = Player.in_list()
   closed = player.send("/\r")
   expect selected_party(closed) == 1 and find_row(closed) is none
   expect selected_party(player.send("/at sam'z{backspace}s\r")) == 11
@@ -57,7 +48,7 @@ test "Backspace corrects the line, and Esc drops it" {
 }
 
 test "a solved party is found by the name of a habit" {
-  var player = in_list()
+  var player = Player.in_list()
   player.send("1\r{solution_of(nth_party(1))}{escape}")
   player.send("3\r{solution_of(nth_party(3))}{escape}")
   expect selected_party(player.send("1/Wedger\r")) == 3
@@ -66,7 +57,7 @@ test "a solved party is found by the name of a habit" {
 }
 
 test "finding ends a typed number, and the longest invitation leaves room for a score" {
-  var player = in_list()
+  var player = Player.in_list()
   expect selected_party(player.send("4/jam and\r")) == 65
   expect selected_party(player.send("2")) == 2
 
@@ -76,7 +67,7 @@ test "finding ends a typed number, and the longest invitation leaves room for a 
 }
 
 test "the line holds 24 characters, and finding leaves a puzzle as it was" {
-  var player = in_list()
+  var player = Player.in_list()
   player.send("2\ra/b{escape}")
   expect find_row(player.send("/{"x".repeat(30)}")) == "Find: {"x".repeat(24)}"
   player.send(escape)
@@ -86,7 +77,7 @@ test "the line holds 24 characters, and finding leaves a puzzle as it was" {
 }
 
 test "the row of keys mentions /, and lists the line's own keys while it's open" {
-  var player = in_list()
+  var player = Player.in_list()
   for (keys, help) in [
     ("", "enter play / find escape menu q quit"),
     ("/", "enter find escape cancel"),
@@ -96,14 +87,14 @@ test "the row of keys mentions /, and lists the line's own keys while it's open"
 }
 
 test "the menu of levels has no Find" {
-  var player = Player { state: Game.new() }
+  var player = Player.in_menu()
   menu = player.send("")
   expect player.send("/").runs() == menu.runs() and not menu.text().contains("/ find")
   expect find_row(player.send("s")) is none
 }
 
 test "no other key, paste or use of the mouse changes the screen while the line is open" {
-  var player = in_list()
+  var player = Player.in_list()
   before = player.send("{each("1", "150", "300")}/zo")
   for other in [
     down,
@@ -132,13 +123,13 @@ test "no other key, paste or use of the mouse changes the screen while the line 
 }
 
 test "Ctrl-C quits while the line is open" {
-  var player = in_list()
+  var player = Player.in_list()
   player.send("/q{ctrl_c}")
   expect player.session.has_quit()
 }
 
 test "Esc leaves the list just as it was, and so does a key after no match" {
-  var player = in_list()
+  var player = Player.in_list()
   before = player.send(each("1", "17", "150", "300"))
   player.send("/zoo")
   expect player.send(escape).runs() == before.runs()
@@ -147,7 +138,7 @@ test "Esc leaves the list just as it was, and so does a key after no match" {
 }
 
 test "the key that takes the message away does its usual job too" {
-  var player = in_list(), twin = in_list()
+  var player = Player.in_list(), twin = Player.in_list()
   player.send("150/q42\r")
   twin.send("150x")
   key = each(down, up, page_up, page_down, home, end, "7", "/", "\r", escape, "q")
@@ -156,7 +147,7 @@ test "the key that takes the message away does its usual job too" {
 }
 
 test "the message has the text as it was typed, and stays until a key" {
-  var player = in_list()
+  var player = Player.in_list()
   message = `No party matches " Q/ 4 "`
   expect find_row(player.send("/zoo\r/ Q/ 4 \r")) == message
   expect find_row(player.wait(1m)) == message
@@ -169,7 +160,7 @@ test "the message has the text as it was typed, and stays until a key" {
 }
 
 test "the line and the message wait while the window is too small" {
-  var player = in_list()
+  var player = Player.in_list()
   before = player.send(each("150/zo", "150/q42\r"))
   player.resize(80, 7)
   player.send("o\r")
@@ -177,7 +168,7 @@ test "the line and the message wait while the window is too small" {
 }
 
 test "the line and the message fit in 80 by 23 with every warning" {
-  var player = in_list()
+  var player = Player.in_list()
   player.send("300\r{solution_of(nth_party(300))}{escape}")
 
   // This is how main leaves the game when it can't save.
@@ -194,7 +185,7 @@ test "the line and the message fit in 80 by 23 with every warning" {
 }
 
 test "looking for a habit doesn't tell her which unsolved parties have it" {
-  var player = in_list()
+  var player = Player.in_list()
 
   // Party 3 has been played, and party 6 solved. Both have the Wedger, as does party 1.
   player.send("3\rab{backspace}{escape}")
@@ -243,7 +234,7 @@ test "whatever she types on the line, only the selection changes, and as the mod
 ) {
   solved = solved_at.first_items(20).map(at => Int(at % 300) + 1)
   saved = solved.map(number => score_for(nth_party(number), 50))
-  var player = Player { state: Game.new(saved) }, number = Int(start % 300) + 1, last = ""
+  var player = Player.in_menu(saved), number = Int(start % 300) + 1, last = ""
   player.send("s{number}\ra/b\tc{escape}")
   before = copy player.state
   for search in searches.first_items(6) {

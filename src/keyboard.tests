@@ -1,12 +1,12 @@
 // These tests run the real main, since it's main that reads the terminal's bytes as keys.
 import random
 import server/scenarios { wait }
-import ./machine { on_machine, press, screen, start_with }
+import ./machine { on_machine, press, screen, start_game }
 import ./typing { click, ctrl_c, ctrl_z, delete, down, escape, page_down, wheel_down }
 
 test "Esc leaves a party, though the next keys come with it" with scenarios {
   on_machine(() => {
-    app = start_with("--party 5")
+    app = start_game(party: 5)
     press(app, "{escape}42\r", "Surprise party 42")
     expect press(app, "{escape}5\r", "Surprise party 5").contains("· 0 keys ·")
     press(app, "{escape}{down}\r", "Surprise party 6")
@@ -15,7 +15,7 @@ test "Esc leaves a party, though the next keys come with it" with scenarios {
 
 test "Esc closes the Find line, though the next keys come with it" with scenarios {
   on_machine(() => {
-    app = start_with("")
+    app = start_game()
     press(app, "s/zoo", "Find: zoo")
     expect not press(app, "{escape}/coffee\r", "escape menu").contains("No party")
     press(app, "\r", "Surprise party 101")
@@ -29,7 +29,7 @@ test "Esc closes the Find line, though the next keys come with it" with scenario
 // Two games get these keys, one with this gap between them and the other at leisure. They have to
 // end on the same screen, or with the same exit code.
 fn expect_same_at_any_speed(opening: Str, keys: [Text], gap: Duration) {
-  (hurried, patient) = (start_with(""), start_with(""))
+  (hurried, patient) = (start_game(), start_game())
   for app in [hurried, patient] { app.type_text(opening) }
   for piece in if gap == 0s { [keys.join("")] } else { keys } {
     hurried.type_text(piece)

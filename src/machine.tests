@@ -2,7 +2,7 @@
 import extra/tui
 import server/scenarios { HostProcess, becomes_true, start_command, wait }
 import ./main as program
-import ./typing { typed }
+import ./typing { ctrl_c, typed }
 
 pub fn on_machine(story: fn()) {
   scenarios.run(program.main, autostart: false, settings: ["XDG_STATE_HOME=/state"], story)
@@ -22,10 +22,30 @@ pub fn press(app: HostProcess, script: Str, expected: Str) -> ignorable Text {
   screen(app)
 }
 
-// Starts the game in the smallest window that it accepts.
-pub fn start_with(arguments: Str) -> HostProcess {
+// Starts the game in the smallest window that it accepts, at the menu or else by `--party`.
+pub fn start_game(party: Int? = none) -> HostProcess {
+  (arguments, heading) = if party is some(number) {
+    ("--party {number}", "Surprise party {number}")
+  } else {
+    ("", "of 12 solved")
+  }
+
   app = start_command(arguments, has_terminal: true)
   app.resize(80, 23)
   wait(1s)
+  expect screen(app).contains(heading)
   app
+}
+
+pub fn quit(app: HostProcess) {
+  app.type_text(ctrl_c)
+  expect app.wait_for_exit(1s) == 130
+}
+
+// The menu at the next start.
+pub fn next_menu() -> Text {
+  app = start_game()
+  menu = screen(app)
+  quit(app)
+  menu
 }

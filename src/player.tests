@@ -5,6 +5,7 @@ import ./game { Game }
 import ./keyboard
 import ./level { Level }
 import ./puzzle { Puzzle }
+import ./scores { Score }
 import ./shelf { Shelf }
 import ./view
 
@@ -12,6 +13,17 @@ pub data Player {
   state: Game,
   size: (Int, Int) = (80, 24),
   session: ui.Session = ui.Session.new((80, 24)),
+}
+
+// She has just started the game, with these scores saved.
+pub fn Player.in_menu(saved: [Score] = []) -> Player { Player { state: Game.new(saved) } }
+
+// She's in the list of parties at 80 by 23, with nothing saved and party 1 selected.
+pub fn Player.in_list() -> Player {
+  var player = Player.in_menu()
+  player.resize(80, 23)
+  player.send("s")
+  player
 }
 
 // She's playing a game that has only this level.

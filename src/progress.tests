@@ -4,7 +4,7 @@ import server/scenarios {
   HostProcess, becomes_true, main_host, power_loss, read_file, remove_file, run_command,
   set_disk_fault, start_command, wait, write_file,
 }
-import ./machine { on_machine, press, screen, start_with }
+import ./machine { next_menu, on_machine, press, quit, screen, start_game }
 import ./main as program
 import ./samples { nth_party, solution_of }
 import ./typing { ctrl_c, ctrl_g, ctrl_u, down, escape, typed }
@@ -16,25 +16,6 @@ const warning = "Progress isn't being saved"
 const in_17 = "Coem ot ym paryt!"
 const in_19 = "x⌫Coem ot ym paryt!"
 const third_in_14 = "ADA⇤TEA WITH ⇤"
-
-fn start_game() -> HostProcess {
-  app = start_command("", has_terminal: true)
-  press(app, "", "of 12 solved")
-  app
-}
-
-fn quit(app: HostProcess) {
-  app.type_text(ctrl_c)
-  expect app.wait_for_exit(1s) == 130
-}
-
-// The menu at the next start.
-fn next_menu() -> Text {
-  app = start_game()
-  menu = screen(app)
-  quit(app)
-  menu
-}
 
 // Goes from a solved level 1 to level 3, and solves it.
 fn solve_third(app: HostProcess) -> ignorable Text {
@@ -279,8 +260,7 @@ test "--party opens the party that the list does, whatever else has been saved" 
     press(other, escape, "Levels")
     press(other, "s41\r{solution_of(nth_party(41))}", "Solved")
 
-    second = start_command("--party 42", has_terminal: true)
-    press(second, "", "Surprise party 42")
+    second = start_game(party: 42)
     for app in [first, second] { press(app, "{ctrl_g}Puppet show←←⌫", "woke #3") }
     wait(5s)
     expect screen(first) == screen(second)
@@ -323,13 +303,13 @@ fn settled(app: HostProcess, script: Str) -> Text {
 
 test "Enter goes on from what was solved on another day, while its line is empty" with scenarios {
   on_machine(() => {
-    earlier = start_with("--party 2")
+    earlier = start_game(party: 2)
     press(earlier, solution_of(nth_party(2)), "Solved")
     press(earlier, "{escape}300\r{solution_of(nth_party(300))}\r", "2 of 300 solved")
     press(earlier, "{escape}\r{in_17}", "Solved in 17")
     quit(earlier)
 
-    app = start_with("--party 1")
+    app = start_game(party: 1)
     expect settled(app, "\r").contains("Surprise party 1")
     press(app, "{solution_of(nth_party(1))}\r", "Surprise party 2")
     trying = settled(app, "a\r")
@@ -351,7 +331,7 @@ test "quitting saves a score that couldn't be saved before" with scenarios {
   (keys, exit_code) = each(("{escape}q", 0), ("{ctrl_c}", 130))
   on_machine(() => {
     write_file(folder, "in the way")
-    app = start_with("--party 2")
+    app = start_game(party: 2)
     expect press(app, solution_of(nth_party(2)), "Solved").contains(warning)
     remove_file(folder)
     app.type_text(keys)
@@ -362,7 +342,7 @@ test "quitting saves a score that couldn't be saved before" with scenarios {
 test "quitting saves nothing over a damaged file" with scenarios {
   on_machine(() => {
     write_file(file, "junk")
-    app = start_with("--party 2")
+    app = start_game(party: 2)
     press(app, solution_of(nth_party(2)), "Solved")
     app.type_text("{escape}q")
     expect app.wait_for_exit(1s) == 0 and read_file(file) == "junk"
@@ -371,7 +351,7 @@ test "quitting saves nothing over a damaged file" with scenarios {
 
 test "with nothing unsaved, quitting makes no folder" with scenarios {
   on_machine(() => {
-    app = start_with("")
+    app = start_game()
     app.type_text(each("q", ctrl_c))
     expect app.wait_for_exit(1s) is not none
     expect main_host().run_function(() => not io.exists("/state"))
@@ -410,7 +390,7 @@ test "however she leaves, her scores are kept if whatever stopped their saving h
     with scenarios {
   (obstacle, has_gone, way) = (each(Obstacle.all), each(true, false), each(WayOut.all))
   on_machine(() => {
-    app = start_with("--party 1")
+    app = start_game(party: 1)
     match obstacle {
       :file_in_the_way => write_file(folder, "in the way")
       :damaged_file => write_file(file, "junk")
@@ -437,7 +417,7 @@ test "however she leaves, her scores are kept if whatever stopped their saving h
 
 test "once her scores are saved, leaving writes nothing" with scenarios {
   on_machine(() => {
-    app = start_with("--party 2")
+    app = start_game(party: 2)
     press(app, solution_of(nth_party(2)), "Solved")
     changes = main_host().edit_disk((edit disk) => disk.changes_tried)
     leave(app, each(WayOut.all))
@@ -449,7 +429,7 @@ test "quitting waits no longer for another game than a save does, and spoils non
     with scenarios {
   is_resumed_in_time = each(true, false)
   on_machine(() => {
-    (suspended, quitter) = (start_game(), start_with("--party 2"))
+    (suspended, quitter) = (start_game(), start_game(party: 2))
     press(suspended, "\r{in_19}", "Solved in 19")
     set_disk_fault(:slow(1s))
     suspended.type_text("{ctrl_u}{in_17}")
@@ -473,7 +453,7 @@ test "quitting waits no longer for another game than a save does, and spoils non
 test "an XDG_STATE_HOME that doesn't begin with / counts as not set" with scenarios {
   settings: [Str] = ["HOME=/home/ada", each("XDG_STATE_HOME=~/.state", "XDG_STATE_HOME=state")]
   scenarios.run(program.main, autostart: false, settings: settings, () => {
-    app = start_with("--party 2")
+    app = start_game(party: 2)
     expect not press(app, solution_of(nth_party(2)), "Solved").contains(warning)
     quit(app)
     expect main_host().edit_disk((edit disk) => disk.files.keys())

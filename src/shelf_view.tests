@@ -21,9 +21,8 @@ fn sight(frame: tui.Frame) -> Sight {
 }
 
 fn at_party_150() -> Player {
-  var player = Player { state: Game.new() }
-  player.resize(80, 23)
-  expect sight(player.send("s150")) == Sight { first: 135, last: 150, selected: 150 }
+  var player = Player.in_list()
+  expect sight(player.send("150")) == Sight { first: 135, last: 150, selected: 150 }
   player
 }
 

@@ -1,7 +1,6 @@
 import extra/tui
 import ./habits { Habit }
 import ./helpers { BusyKey, level_with }
-import ./keyboard
 import ./level { Level }
 import ./levels
 import ./line { Key, Line }
@@ -16,72 +15,66 @@ import ./typing {
   keys_bytes, left, page_down, right, typed, up,
 }
 
-// The game and its screen after these groups of keys.
-fn after_typing(groups: [Str]) -> (Game, Text) {
-  var state = Game.new(), session = ui.Session.new((80, 24)), screen = ""
-  for keys in groups {
-    session.send_keys(keys, uses_alt: keyboard.options.uses_alt)
-    screen = session
-      .render((edit provider) => with ui.View = edit provider { show(edit state, 80, 24) })
-      .text()
-  }
-
-  (state, screen)
-}
-
 test "the menu offers every level, and gives away no rule" {
-  (state, screen) = after_typing([""])
+  var player = Player.in_menu()
+  screen = player.send("").text()
   expect screen.contains("0 of 12 solved")
-  for offered in state.levels.puzzles {
+  for offered in player.state.levels.puzzles {
     expect screen.contains(offered.level.design.title)
     expect not offered.level.design.habits.any(habit => screen.contains(habit.title))
   }
 }
 
 test "Enter opens the selected level, where q is just a letter" {
-  (_, screen) = after_typing(["{down}\rq"])
+  var player = Player.in_menu()
+  screen = player.send("{down}\rq").text()
   expect screen.contains("2. Waste not") and screen.contains("> q")
 }
 
 test "Enter goes on only once the level is solved, and reveals nothing of the next" {
-  expect after_typing(["\rCoem\r"]).0.levels.selected == 0
-  (_, screen) = after_typing(["\rCoem ot ym paryt!\r"])
+  var hasty = Player.in_menu(), player = Player.in_menu()
+  hasty.send("\rCoem\r")
+  expect hasty.state.levels.selected == 0
+  screen = player.send("\rCoem ot ym paryt!\r").text()
   expect screen.contains("2. Waste not") and screen.contains("#1 ???")
 }
 
 test "the menu shows the scores, with a star for par" {
-  expect after_typing(["\rCoem ot ym paryt!", escape]).1.contains("★ solved in 17 keys, par 17")
-  expect after_typing(["\rx{backspace}Coem ot ym paryt!", escape]).1.contains("✓ solved in 19 keys")
+  (detour, score) =
+    each(("", "★ solved in 17 keys, par 17"), ("x{backspace}", "✓ solved in 19 keys"))
+  var player = Player.in_menu()
+  player.send("\r{detour}Coem ot ym paryt!")
+  expect player.send(escape).text().contains(score)
 }
 
 test "a level is as it was left after a visit to the menu" {
-  expect after_typing(["\rCoem ot", escape, "\r"]).1.contains("> Come·ot")
+  var player = Player.in_menu()
+  player.send("\rCoem ot")
+  player.send(escape)
+  expect player.send("\r").text().contains("> Come·ot")
 }
 
 test "no keys and no size of screen break the game" (choices: List<u8>, columns: u8, rows: u8) {
   // Most of the smaller sizes show only the notice, so each is also tried above the limit.
   (least_columns, least_rows) = each((0, 0), (80, 23))
   size = (least_columns + columns % 100, least_rows + rows % 30)
-  var state = Game.new(), session = ui.Session.new(size)
+  var player = Player { state: Game.new(), size, session: ui.Session.new(size) }
   phrases = ["Coem ot ym paryt!", "ab ", "rri", left, home, backspace, down, "s", "29"]
   for choice in choices.first_items(40) {
-    _ = session.render((edit provider) => with ui.View = edit provider {
-      show(edit state, size.0, size.1)
-    })
-
-    events = session.active_events()
+    player.send("")
+    events = player.session.active_events()
     if choice % 2 == 0 and not events.is_empty() {
-      session.send_event(events[choice / 2 % events.size])
+      player.session.send_event(events[choice / 2 % events.size])
     } else {
-      session.send_keys(phrases[choice / 2 % phrases.size])
+      player.session.send_keys(phrases[choice / 2 % phrases.size])
     }
 
-    session.advance(200ms)
+    player.session.advance(200ms)
   }
 
-  expect state.levels.puzzles.map(played => played.level)
+  expect player.state.levels.puzzles.map(played => played.level)
     == Game.new().levels.puzzles.map(fresh => fresh.level)
-  expect state.parties.puzzles.map(played => played.level) == all_parties
+  expect player.state.parties.puzzles.map(played => played.level) == all_parties
 }
 
 // Returns the screen after these keys, and a moment's thought.
@@ -297,7 +290,7 @@ test "a window that would hide the rules, the hint or a flash says that it's too
 }
 
 test "the menu waits for a window of 80 by 23" {
-  var player = Player { state: Game.new() }
+  var player = Player.in_menu()
   expect player.resize(120, 15).text().trim() == notice(120, 15)
   expect player.send("\rq{down}").text().trim() == notice(120, 15)
   expect player.resize(79, 40).text().trim() == notice(79, 40)
@@ -396,7 +389,7 @@ test "in any window, she sees all that she needs, or else the game waits and say
 test "a saved score shows in the menu, and its level opens empty with its rules" {
   at = each(0..levels.all.size)
   solved = levels.all[at]
-  var player = Player { state: Game.new([score_for(solved)]) }
+  var player = Player.in_menu([score_for(solved)])
 
   screen = player.send(down.repeat(at)).text()
   expect screen.contains("1 of 12 solved")
@@ -463,7 +456,7 @@ test "a list that has scrolled is where she left it after a small window" {
 }
 
 test "the list's own keys and the mouse choose a level" {
-  var player = Player { state: Game.new() }
+  var player = Player.in_menu()
   for (keys, title) in [
     (end, "The guest list"),
     (home, "A finishing touch"),
@@ -475,7 +468,7 @@ test "the list's own keys and the mouse choose a level" {
 }
 
 test "s opens the list of parties, where Enter plays, Esc goes back and q quits" {
-  var player = Player { state: Game.new() }
+  var player = Player.in_menu()
   menu_text = player.send("").text()
   expect menu_text.contains("0 of 12 solved")
     and menu_text.contains("Surprise parties: 0 of 300 solved")
@@ -502,14 +495,14 @@ test "the list first opens at the lowest unsolved party, or at 1 if there's none
   (solved_count, number, habits) =
     each((0, 1, 2), (1, 2, 3), (40, 41, 3), (299, 300, 4), (300, 1, 2))
   saved = all_parties[..solved_count].map(party => score_for(party)) + [score_for(nth_party(100))]
-  var player = Player { state: Game.new(saved) }
+  var player = Player.in_menu(saved)
   expect player.send("").text().contains("Levels · 0 of 12 solved")
   expect selected_row(player.send("s"))
     .starts_with("{number} {nth_party(number).design.invitation} {habits} habits")
 }
 
 test "Enter goes on from a solved party to the next number, or to the list after 300" {
-  var player = Player { state: Game.new([score_for(nth_party(299))]) }
+  var player = Player.in_menu([score_for(nth_party(299))])
   player.send("s{end}{up}{up}\r")
   expect player.send("\r").text().contains("Surprise party 298")
   expect player.send("{solution_of(nth_party(298))}\r").text().contains("Surprise party 299")
@@ -642,7 +635,7 @@ test "the list of parties has the menu's warnings, even at 80 by 23" {
 }
 
 test "the menu has room for both counts and all twelve levels, even once they're solved" {
-  var player = Player { state: Game.new(levels.all.map(solved => score_for(solved))) }
+  var player = Player.in_menu(levels.all.map(solved => score_for(solved)))
   screen = player.resize(80, 23).text()
   expect screen.contains("12 of 12 solved") and screen.contains("See you at the party.”")
   expect screen.contains("Surprise parties: 0 of 300 solved") and screen.count("★") == 12
@@ -650,7 +643,7 @@ test "the menu has room for both counts and all twelve levels, even once they're
 
 // The party that's selected after each of these keys, in a list that has just been opened.
 fn selections(presses: [Str]) -> List<Int> {
-  var player = Player { state: Game.new() }, numbers = List<Int>()
+  var player = Player.in_menu(), numbers = List<Int>()
   player.send("s")
   for keys in presses { numbers.push(selected_party(player.send(keys))) }
 
@@ -679,7 +672,7 @@ test "choosing a party with the mouse ends the number" {
 }
 
 test "a number waits while the window is too small" {
-  var player = Player { state: Game.new() }
+  var player = Player.in_menu()
   player.send("s4")
   player.resize(80, 7)
   player.send("1x")
@@ -689,7 +682,7 @@ test "a number waits while the window is too small" {
 }
 
 test "a number doesn't outlast a visit to a party or to the menu" {
-  var player = Player { state: Game.new() }
+  var player = Player.in_menu()
   for keys in each(["s1\r", escape], ["s1{escape}", "s"]) { player.send(keys) }
   expect selected_row(player.send("2")) == "2 Meet me at the zoo 3 habits"
 }
@@ -711,7 +704,7 @@ test "a level and a party are each as she left them, and so is the menu" {
 test "at 80 by 23 every party's row has all of its invitation and its score" {
   // Nobody lives to press a key more often than this.
   (keys, mark) = each((10, "★"), (99_999_999_999, "✓"))
-  var player = Player { state: Game.new(all_parties.map(party => score_for(party, keys))) }
+  var player = Player.in_menu(all_parties.map(party => score_for(party, keys)))
 
   player.resize(80, 23)
   for at, party in all_parties {
