@@ -11,13 +11,8 @@ import tasks
 import extra/tui
 import /src/parties
 
-// Plays the program's output on `screen`, which is a terminal emulator, until that shows `text`.
-fn wait_for(terminal: net.Conn, edit screen: tui.Pane, text: Str) {
-  while not screen.frame(0).text().contains(text) {
-    output = tasks.limit_waits(10s, () => terminal.next()) catch _ { none }
-    _ = screen.push(output else panic("it didn't show {text}, but {screen.frame(0).text()}"))
-  }
-}
+// `screen` is a terminal emulator. Dropping this kills the game.
+type RunningGame { child: exec.Child, screen: tui.Pane }
 
 // Sets a variable to a name in the empty folder that the script starts in. This leaves the user's
 // own scores alone.
@@ -25,11 +20,11 @@ fn set_to_own(variable: system.Setting, name: Str) -> exec.EnvVar {
   exec.any_env(variable, "{io.real_path(".")}/{name}")
 }
 
-fn start(party: Int? = none) -> exec.Child {
+fn start(party: Int? = none) -> RunningGame {
   start_in(".", [set_to_own("XDG_STATE_HOME", "state")], party)
 }
 
-fn start_in(folder: Path, settings: List<exec.EnvVar>, party: Int?) -> exec.Child {
+fn start_in(folder: Path, settings: List<exec.EnvVar>, party: Int?) -> RunningGame {
   program = Env.get("PROGRAM") else panic("PROGRAM isn't set")
   options = exec.Start {
     input: :terminal,
@@ -48,59 +43,46 @@ fn start_in(folder: Path, settings: List<exec.EnvVar>, party: Int?) -> exec.Chil
   }
 
   :started(child) = exec.start(command, options) else panic("it didn't start")
-  child
+  RunningGame { child, screen: tui.Pane.new(80, 24, 0) }
 }
 
-fn solve_and_kill() {
-  child = start()
-  terminal = Exec.stream(child, :input) else panic("it has no terminal")
-  var screen = tui.Pane.new(80, 24, 0)
-  wait_for(terminal, edit screen, "0 of 12 solved")
-  terminal.add("\r".bytes)
-  wait_for(terminal, edit screen, "Come to my party!")
-  terminal.add("Come ".bytes)
-  wait_for(terminal, edit screen, "> Coem")
-
-  // A line has no limit, so try one that's as long as a key held down for a minute makes it.
-  for _ in 0..20 { terminal.add("ab ".repeat(30).bytes) }
-  wait_for(terminal, edit screen, "1,805 keys")
-  terminal.add("\x15Coem ot ym paryt!".bytes)
-  wait_for(terminal, edit screen, "Solved in 17 keys")
-  if Exec.signal(child, :kill, false) is not :done { panic("it couldn't be killed") }
-  _ = exec.wait_for_end(child)
+fn RunningGame.terminal(self) -> net.ConnId {
+  Exec.stream(@child, :input) else panic("it has no terminal")
 }
 
-fn come_back_and_quit() {
-  child = start()
-  terminal = Exec.stream(child, :input) else panic("it has no terminal")
-  var screen = tui.Pane.new(80, 24, 0)
-  wait_for(terminal, edit screen, "★ solved in 17 keys, par 17")
-  terminal.add("\r".bytes)
-  wait_for(terminal, edit screen, "#1 Swapper")
-  _ = Exec.resize(terminal, 15, 80)
-  wait_for(terminal, edit screen, "It is 80 by 15.")
-  _ = Exec.resize(terminal, 24, 80)
-  wait_for(terminal, edit screen, "#1 Swapper")
-  terminal.add("\x1b".bytes)
-  wait_for(terminal, edit screen, "1 of 12 solved")
-  terminal.add("q".bytes)
-  wait_for_clean_end(child, terminal)
-}
-
-fn wait_for_clean_end(take child: exec.Child, terminal: net.Conn) {
-  // Read to the end, since it can't end while the terminal's buffer is full.
-  while tasks.limit_waits(10s, () => terminal.next()) is not none {}
-  if not exec.wait_for_end(child) is :exited(0) { panic("it didn't end cleanly") }
-}
-
-// What a terminal sends for a solution's keys.
-fn typed(solution: Str) -> Text {
-  var sent: Text = solution
+// Keys that type nothing are written as they are in a solution. A script can't import
+// src/typing.tests, which does the same for the tests.
+fn RunningGame.send(self, script: Str) {
+  var sent: Text = script
   for (symbol, code) in [("←", "D"), ("→", "C"), ("⇤", "H"), ("⇥", "F"), ("⌦", "3~")] {
     sent = sent.replace(symbol, "\x1b[{code}")
   }
 
-  sent.replace("⌫", "\x7f")
+  @terminal().add(sent.replace("⌫", "\x7f").bytes)
+}
+
+// Plays the program's output on the screen until that shows `text`.
+fn RunningGame.wait_for(edit self, text: Str) {
+  while not @screen.frame(0).text().contains(text) {
+    output = tasks.limit_waits(10s, () => @terminal().next()) catch _ { none }
+    _ = @screen.push(output else panic("it didn't show {text}, but {@screen.frame(0).text()}"))
+  }
+}
+
+fn RunningGame.press(edit self, script: Str, expected: Str) {
+  @send(script)
+  @wait_for(expected)
+}
+
+fn RunningGame.kill(take self) {
+  if Exec.signal(@child, :kill, false) is not :done { panic("it couldn't be killed") }
+  _ = exec.wait_for_end(take @child)
+}
+
+fn RunningGame.wait_for_clean_end(take self) {
+  // Read to the end, since it can't end while the terminal's buffer is full.
+  while tasks.limit_waits(10s, () => @terminal().next()) is not none {}
+  if not exec.wait_for_end(take @child) is :exited(0) { panic("it didn't end cleanly") }
 }
 
 fn check_time(since: MonotonicTime, job: Str) {
@@ -108,67 +90,80 @@ fn check_time(since: MonotonicTime, job: Str) {
   if taken > 500ms { panic("{job} took {taken}") }
 }
 
+fn solve_and_kill() {
+  var game = start()
+  game.wait_for("0 of 12 solved")
+  game.press("\r", "Come to my party!")
+  game.press("Come ", "> Coem")
+
+  // A line has no limit, so try one that's as long as a key held down for a minute makes it.
+  for _ in 0..20 { game.send("ab ".repeat(30)) }
+  game.wait_for("1,805 keys")
+  game.press("\x15Coem ot ym paryt!", "Solved in 17 keys")
+  game.kill()
+}
+
+fn come_back_and_quit() {
+  var game = start()
+  game.wait_for("★ solved in 17 keys, par 17")
+  game.press("\r", "#1 Swapper")
+  _ = Exec.resize(game.terminal(), 15, 80)
+  game.wait_for("It is 80 by 15.")
+  _ = Exec.resize(game.terminal(), 24, 80)
+  game.wait_for("#1 Swapper")
+  game.press("\x1b", "1 of 12 solved")
+  game.send("q")
+  game.wait_for_clean_end()
+}
+
 fn solve_every_party() {
-  child = start(party: 1)
-  terminal = Exec.stream(child, :input) else panic("it has no terminal")
-  var screen = tui.Pane.new(80, 24, 0), asked_at = Clock.monotonic()
+  var game = start(party: 1), asked_at = Clock.monotonic()
   for party in parties.all() {
-    wait_for(terminal, edit screen, party.design.title)
+    game.wait_for(party.design.title)
     check_time(asked_at, "opening {party.design.title}")
-    terminal.add(typed(party.design.solution).bytes)
-    wait_for(terminal, edit screen, "That's par.")
+    game.press(party.design.solution, "That's par.")
     asked_at = Clock.monotonic()
-    terminal.add("\r".bytes)
+    game.send("\r")
   }
 
-  wait_for(terminal, edit screen, "300 of 300 solved")
-  _ = take child  // This kills it.
+  game.wait_for("300 of 300 solved")
+  game.kill()
 }
 
 fn start_with_every_party_solved() {
   started_at = Clock.monotonic()
-  child = start()
-  terminal = Exec.stream(child, :input) else panic("it has no terminal")
-  var screen = tui.Pane.new(80, 24, 0)
-  wait_for(terminal, edit screen, "Surprise parties: 300 of 300 solved")
-  wait_for(terminal, edit screen, "1 of 12 solved")
+  var game = start()
+  game.wait_for("Surprise parties: 300 of 300 solved")
+  game.wait_for("1 of 12 solved")
   check_time(started_at, "starting")
-  _ = take child
+  game.kill()
 }
 
 // With every party solved, a search that fails has the most to look through.
 fn find_among_solved_parties() {
-  child = start()
-  terminal = Exec.stream(child, :input) else panic("it has no terminal")
-  var screen = tui.Pane.new(80, 24, 0)
-  wait_for(terminal, edit screen, "1 of 12 solved")
+  var game = start()
+  game.wait_for("1 of 12 solved")
   asked_at = Clock.monotonic()
-  terminal.add("s/{"q".repeat(30)}\r".bytes)
-  wait_for(terminal, edit screen, "No party matches \"{"q".repeat(24)}\"")
+  game.press("s/{"q".repeat(30)}\r", "No party matches \"{"q".repeat(24)}\"")
   check_time(asked_at, "finding nothing")
-  terminal.add("/wedger\r\r".bytes)
-  wait_for(terminal, edit screen, "Surprise party 3")
-  _ = take child
+  game.press("/wedger\r\r", "Surprise party 3")
+  game.kill()
 }
 
 // Solves party 2 from one folder, and has to find its score from another.
 fn start_in_two_folders() {
   for folder in ["home", "first", "second"] { io.make_folders("./{folder}") }
   home = set_to_own("HOME", "home")
-  child = start_in("first", [home, exec.EnvVar { name: "XDG_STATE_HOME", value: "~/.state" }], 2)
-  terminal = Exec.stream(child, :input) else panic("it has no terminal")
-  var screen = tui.Pane.new(80, 24, 0)
-  wait_for(terminal, edit screen, "Surprise party 2")
-  terminal.add("{typed(parties.all()[1].design.solution)}\x1bq".bytes)
-  wait_for_clean_end(child, terminal)
+  var game = start_in("first", [home, exec.EnvVar { name: "XDG_STATE_HOME", value: "~/.state" }], 2)
+  game.wait_for("Surprise party 2")
+  game.send("{parties.all()[1].design.solution}\x1bq")
+  game.wait_for_clean_end()
   if not io.list_names("first").is_empty() { panic("it wrote in the folder that it started in") }
   if not io.exists("home/.local/state/gremlin/scores.json") { panic("it didn't save under HOME") }
 
-  later = start_in("second", [home, exec.EnvVar { name: "XDG_STATE_HOME", value: "state" }], none)
-  later_terminal = Exec.stream(later, :input) else panic("it has no terminal")
-  screen = tui.Pane.new(80, 24, 0)
-  wait_for(later_terminal, edit screen, "Surprise parties: 1 of 300 solved")
-  _ = take later
+  game = start_in("second", [home, exec.EnvVar { name: "XDG_STATE_HOME", value: "state" }], none)
+  game.wait_for("Surprise parties: 1 of 300 solved")
+  game.kill()
 }
 
 fn main() {
