@@ -194,7 +194,8 @@ test "looking for a habit doesn't tell her which unsolved parties have it" {
   for from in [1, 6, 300] { expect selected_party(player.send("{from}/\r")) == 6 }
 }
 
-// A plain model of one search, from the ticket's words and rule 5. It returns a party's number.
+// A plain model of one search, from README.md's words on Find and rule 5 in NOTES.md. It returns a
+// party's number.
 fn expected_match(from: Int, text: Str, solved: [Int]) -> Int? {
   var numbers = List<Int>()
   for at, party in all_parties {

@@ -1,10 +1,9 @@
 import extra/tui
 import ./habits { Habit }
-import ./helpers { BusyKey, level_with }
-import ./level { Level }
+import ./helpers { level_with }
 import ./levels
-import ./line { Key, Line }
-import ./model
+import ./model_puzzle { ModelPuzzle }
+import ./moves { Command, Move }
 import ./player { Player }
 import ./samples { all_parties, nth_party, score_for, solution_of }
 import ./scores { LevelId, Score }
@@ -12,7 +11,7 @@ import ./screens { selected_party, selected_row, squeezed }
 import ./shelf { Shelf }
 import ./typing {
   backspace, click, ctrl_c, ctrl_g, ctrl_u, ctrl_z, delete, down, end, escape, home, key_bytes,
-  keys_bytes, left, page_down, right, typed, up,
+  left, page_down, right, typed, up,
 }
 
 test "the menu offers every level, and gives away no rule" {
@@ -105,48 +104,6 @@ test "a flash on the scratch line is shown when a solved level is started again"
   expect sees_flash(edit player, ctrl_u, "rn")
 }
 
-table Command  | bytes: Str {
-  switch_lines | "\t"
-  hint         | ctrl_g
-  undo         | ctrl_z
-  wipe         | ctrl_u
-  enter        | "\r"
-  leave        | escape
-}
-
-// `answer` is all but the last key of the level's solution, and `finish` is that key.
-type Move = press(BusyKey) | command(Command) | answer | finish
-
-// What a player can know of one level. `lines` has each line's history, with the invitation first.
-data Progress {
-  lines: [List<Line>; 2] = [[Line {}], [Line {}]],
-  focus: Size = 0,
-  was_solved: Bool = false,
-}
-
-fn Progress.is_solved(self, played: Level) -> Bool {
-  @lines[0].last()?.text == played.design.invitation.bytes
-}
-
-fn Progress.lets_enter_go_on(self, played: Level) -> Bool {
-  @is_solved(played) or (@was_solved and @lines[0].last()?.text.size == 0)
-}
-
-fn Progress.press(edit self, played: Level, key: Key) {
-  if @is_solved(played) { return }
-  edit past = @lines[@focus]
-  outcome = model.press(played.design.habits, past[past.size - 1], key) else return
-  past.push(outcome.line)
-  if @is_solved(played) { @was_solved = true }
-}
-
-fn Progress.obey(edit self, played: Level, command: Command) {
-  if command is :wipe { @lines[@focus] = [Line {}] }
-  if @is_solved(played) { return }
-  if command is :switch_lines { @focus = 1 - @focus }
-  if command is :undo and @lines[@focus].size > 1 { _ = @lines[@focus].pop() }
-}
-
 // The screen has these habits' rules, whole and in order, and no word of any other's.
 fn expect_rules(frame: tui.Frame, order: [Habit]) {
   (screen, small) = (frame.text(), frame.text().lower_ascii())
@@ -165,43 +122,36 @@ fn expect_rules(frame: tui.Frame, order: [Habit]) {
 // Opens a level and makes these moves. Returns how many levels the model says were solved.
 fn expect_rules_only_when_solved(first: Size, moves: [Move]) -> ignorable Size {
   var player = Player.on_level(first + 1)
-  var progress = List.filled(levels.all.size, Progress {}), at = first, is_playing = true
+  var known = List.filled(levels.all.size, ModelPuzzle {}), at = first, is_playing = true
   expect_rules(ponder(edit player, ""), [])
   for move in moves {
     played = levels.all[at]
-    keys: List<Key> = match move {
-      :press(busy) => [busy.key()]
-      :answer => copy played.solution[..played.par() - 1]
-      :finish => copy played.solution.last_items(1)
-      :command(_) => []
-    }
+    keys = move.keys(played.solution)
 
     // In the menu, some of these keys would choose another level, and Ctrl-Z would suspend the
     // game.
     if not is_playing and (not keys.is_empty() or move is :command(:undo)) { continue }
-    for key in keys { progress[at].press(played, key) }
-    var bytes = keys_bytes(keys)
+    for key in keys { known[at].press(played, key) }
     if move is :command(command) {
-      bytes = command.bytes
       if not is_playing {
         is_playing = command is :enter
       } else if command is :leave {
         is_playing = false
-      } else if command is :enter and progress[at].lets_enter_go_on(played) {
+      } else if command is :enter and known[at].lets_enter_go_on(played) {
         if at + 1 < levels.all.size { at += 1 } else { is_playing = false }
       } else {
-        progress[at].obey(played, command)
+        known[at].obey(played, command)
       }
     }
 
-    is_revealed = is_playing and progress[at].was_solved
+    is_revealed = is_playing and known[at].was_solved
     expect_rules(
-      ponder(edit player, bytes),
+      ponder(edit player, move.bytes(played.solution)),
       if is_revealed { levels.all[at].design.habits } else { [] },
     )
   }
 
-  progress.count(known => known.was_solved)
+  known.count(puzzle => puzzle.was_solved)
 }
 
 test "a level's rules are on the screen just when she has solved it, whatever she does" (
@@ -254,15 +204,12 @@ test "until a habit acts, nothing on the screen says which one it is" (
     state: Game { ..Game.new(), levels: Shelf.new([level_with(order)]) },
   })
 
+  // The solution is 123, and that would show the rules.
+  near_miss = helpers.keys("124")
   opening: List<Move> = [:command(:leave), :command(:enter), :command(:hint)]
   for move in opening + moves.first_items(20) {
     if move is :command(:undo) and not players[0].state.is_playing { continue }
-    bytes = match move {
-      :press(busy) => key_bytes(busy.key())
-      :command(command) => "{command.bytes}"
-      :answer => "12"
-      :finish => "4"
-    }
+    bytes = move.bytes(near_miss)
 
     var frames = List<tui.Frame>()
     for edit player in players { frames.push(ponder(edit player, bytes)) }
@@ -333,15 +280,6 @@ fn Window.size(self) -> (Int, Int) {
   ([80, 80, 81, 200, 120, 79, 20, 1][@columns % 8], [23, 23, 24, 60, 30, 22, 7, 1][@rows % 8])
 }
 
-fn Move.bytes(self, played: Level) -> Text {
-  match self {
-    :press(busy) => key_bytes(busy.key())
-    :command(command) => "{command.bytes}"
-    :answer => keys_bytes(played.solution[..played.par() - 1])
-    :finish => key_bytes(played.solution[played.par() - 1])
-  }
-}
-
 // The rows above the notebook, which may give way. A window's height mustn't change them.
 fn rows_above_notebook(frame: tui.Frame) -> List<List<tui.Run>> {
   end_row = frame.text().lines().find_where(row => row.contains("What happened")) else frame.rows
@@ -359,7 +297,7 @@ test "in any window, she sees all that she needs, or else the game waits and say
   usual = Window { columns: 0, rows: 0 }
   for (window, move) in opening.map(move => (usual, move)) + turns.first_items(20) {
     (columns, rows) = window.size()
-    bytes = move.bytes(twin.current().level)
+    bytes = move.bytes(twin.current().level.solution)
     is_too_small = columns < 80 or rows < 23
 
     // Ctrl-Z would suspend the game in the menu.
@@ -528,18 +466,14 @@ test "whatever she has done in a puzzle, Enter goes on just when it should, and 
 
   // Moves that are drawn seldom solve a level, so there's an attempt in the middle.
   attempt: List<Move> = [:command(:wipe), :answer, :finish, :command(:wipe)]
-  var known = Progress { was_solved }
+  var known = ModelPuzzle { was_solved }
   for move in [Move.command(:hint)] + moves.first_items(8) + attempt + moves.first_items(8) {
-    match move {
-      :press(busy) => known.press(played, busy.key())
-      :answer => for key in played.solution[..played.par() - 1] { known.press(played, key) }
-      :finish => known.press(played, played.solution[played.par() - 1])
-      :command(:enter | :leave) => continue
-      :command(command) => known.obey(played, command)
-    }
+    if move is :command(:enter | :leave) { continue }
+    for key in move.keys(played.solution) { known.press(played, key) }
+    if move is :command(command) { known.obey(played, command) }
 
     goes_on = known.lets_enter_go_on(played)
-    row_of_keys = player.send(move.bytes(played)).text().lines()[22]
+    row_of_keys = player.send(move.bytes(played.solution)).text().lines()[22]
     expect row_of_keys.contains("enter next") == goes_on
     expect row_of_keys.ends_with("escape {series.name}")
 
