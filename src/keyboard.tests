@@ -26,6 +26,15 @@ test "Esc closes the Find line, though the next keys come with it" with scenario
   })
 }
 
+test "Alt with q, where it's sent as Esc and q, closes the Find line and quits" with scenarios {
+  on_machine(() => {
+    app = start_game()
+    press(app, "s/zoo", "Find: zoo")
+    app.type_text("{escape}q")
+    expect app.wait_for_exit(1s) == 0
+  })
+}
+
 // Two games get these keys, one with this gap between them and the other at leisure. They have to
 // end on the same screen, or with the same exit code.
 fn expect_same_at_any_speed(opening: Str, keys: [Text], gap: Duration) {

@@ -8,11 +8,13 @@ pub fn on_machine(story: fn()) {
   scenarios.run(program.main, autostart: false, settings: ["XDG_STATE_HOME=/state"], story)
 }
 
-pub fn screen(app: HostProcess) -> Text {
+pub fn frame_of(app: HostProcess) -> tui.Frame {
   var pane = tui.Pane.new(80, 24, 0)
   _ = pane.push(app.terminal_output().bytes)
-  pane.frame(0).text()
+  pane.frame(0)
 }
+
+pub fn screen(app: HostProcess) -> Text { frame_of(app).text() }
 
 // Types the keys, and returns the screen as soon as it shows the text.
 pub fn press(app: HostProcess, script: Str, expected: Str) -> ignorable Text {

@@ -1,12 +1,14 @@
 // These tests run the real main on a simulated machine, with a terminal for each game.
+import file_details
 import io
 import server/scenarios {
   HostProcess, becomes_true, main_host, power_loss, read_file, remove_file, run_command,
   set_disk_fault, start_command, wait, write_file,
 }
-import ./machine { next_menu, on_machine, press, quit, screen, start_game }
+import ./machine { frame_of, next_menu, on_machine, press, quit, screen, start_game }
 import ./main as program
 import ./samples { nth_party, solution_of }
+import ./screens { selected_party }
 import ./typing { ctrl_c, ctrl_g, ctrl_u, down, escape, typed }
 
 const folder = "/state/gremlin"
@@ -100,6 +102,71 @@ test "a solve that betters nothing tries again too, once a damaged file has gone
     expect not press(app, "{ctrl_u}{in_19}", "Solved in 19").contains(warning)
     expect not press(app, escape, "Levels").contains(file)
     expect next_menu().contains("★ solved in 17 keys")
+  })
+}
+
+// Starts a game just to solve this party.
+fn solve_and_quit(number: Int) {
+  app = start_game(party: number)
+  press(app, solution_of(nth_party(number)), "Solved")
+  quit(app)
+}
+
+fn has_a_warning(shown: Str) -> Bool { shown.contains(warning) or shown.contains("damaged") }
+
+test "scores that are restored during a game show only from the next start" with scenarios {
+  on_machine(() => {
+    solve_and_quit(1)
+    backup = read_file(file) else panic("nothing was saved")
+    write_file(file, "junk")
+
+    app = start_game()
+    expect screen(app).contains("parties: 0 of 300") and screen(app).contains(file)
+    write_file(file, backup)
+    press(app, "s2\r{solution_of(nth_party(2))}", "Solved")
+    expect not has_a_warning(press(app, escape, "· 1 of 300"))
+    quit(app)
+    expect next_menu().contains("parties: 2 of 300")
+  })
+}
+
+test "a link to the folder works, and a link to a file outside it doesn't" with scenarios {
+  on_machine(() => {
+    solve_and_quit(1)
+    main_host().run_function(() => {
+      io.rename("/state/gremlin", "/elsewhere")
+      file_details.make_symlink("/elsewhere", "/state/gremlin")
+    })
+
+    linked = next_menu()
+    expect linked.contains("parties: 1 of 300") and not has_a_warning(linked)
+    solve_and_quit(2)
+    expect next_menu().contains("parties: 2 of 300")
+
+    main_host().run_function(() => {
+      io.remove("/state/gremlin")
+      io.make_folders("/state/gremlin")
+      file_details.make_symlink("/elsewhere/scores.json", "/state/gremlin/scores.json")
+    })
+
+    refused = next_menu()
+    expect refused.contains("parties: 0 of 300") and refused.contains("damaged or can't be read")
+  })
+}
+
+test "if the folder is deleted during a game, only later scores come back" with scenarios {
+  on_machine(() => {
+    app = start_game(party: 1)
+    press(app, solution_of(nth_party(1)), "Solved")
+    main_host().run_function(() => io.remove_tree("/state/gremlin"))
+    press(app, "\r{solution_of(nth_party(2))}", "Solved in {nth_party(2).par()}")
+    expect not has_a_warning(press(app, escape, "· 2 of 300"))
+    app.type_text("q")
+    expect app.wait_for_exit(1s) == 0
+
+    later = start_game()
+    press(later, "s", "· 1 of 300")
+    expect selected_party(frame_of(later)) == 1
   })
 }
 

@@ -9,7 +9,8 @@ import ./levels
 import ./player { Player }
 import ./screens { squeezed }
 import ./typing {
-  backspace, ctrl_g, ctrl_u, ctrl_z, delete, end, escape, home, key_bytes, left, right, typed,
+  backspace, ctrl_g, ctrl_u, ctrl_z, delete, down, end, escape, home, key_bytes, left, right, typed,
+  up,
 }
 
 test "the screen shows the invitation, and what the gremlin makes of it" {
@@ -29,6 +30,38 @@ test "Tab goes to the scratch line, and Ctrl-U wipes it" {
   expect player.send("one\ttwo").text().contains("> two")
   screen = player.send(ctrl_u).text()
   expect screen.contains("one") and not screen.contains("two")
+}
+
+test "Up and Down each switch lines" {
+  var player = Player.on_level(1)
+  player.resize(80, 23)
+  rows = player.send("a{down}b{down}c{up}d{up}e").text().lines().map(row => squeezed(row))
+  expect rows[3].contains("Invitation · 3 keys ·") and rows[5] == "│ > ace │"
+  expect rows[8].contains("Scratch line") and rows[9] == "│ bd │"
+}
+
+// The green part of the invitation that's shown after "Type:".
+fn green_part(frame: tui.Frame) -> Text {
+  expect frame.text().lines()[4].contains("Type: ")
+  frame.runs()[4].filter(run => run.style.color == :green).map(run => run.text).join("")
+}
+
+test "the invitation is green as far as her own line has it right" {
+  var player = Player.on_level(1)
+  player.resize(80, 23)
+  for (keys, green) in [("Come", "Come"), (" ", "Co"), (ctrl_z, "Come"), ("\tCoem ot", "Come")] {
+    expect green_part(player.send(keys)) == green
+  }
+}
+
+test "the gremlin says when a score is under par, or over it" {
+  var player = Player.on_level(4)
+  player.resize(80, 23)
+  under = player.send(typed("   me⇤Cake for→you→and")).text()
+  expect under.contains("Solved in 22 keys! That's under par! How?")
+  expect player.send(escape).text().contains("★ solved in 22 keys, par 23")
+  over = player.send(typed("⇤\rx⌫Coem ot ym paryt!")).text()
+  expect over.contains("Solved in 19 keys! It can be done in 17.")
 }
 
 test "a paste and a character that isn't ASCII type nothing" {

@@ -11,7 +11,7 @@ import ./screens { selected_party, selected_row, squeezed }
 import ./shelf { Shelf }
 import ./typing {
   backspace, click, ctrl_c, ctrl_g, ctrl_u, ctrl_z, delete, down, end, escape, home, key_bytes,
-  left, page_down, right, typed, up,
+  left, page_down, right, typed, up, wheel_down, wheel_up,
 }
 
 test "the menu offers every level, and gives away no rule" {
@@ -603,6 +603,16 @@ test "any other key ends the number, even one that does nothing" {
 
 test "choosing a party with the mouse ends the number" {
   expect selections(["4", click(7), "2"]) == [4, 3, 2]
+}
+
+test "the wheel ends the number, but a click on the party that's selected doesn't" {
+  var player = Player.in_list()
+  steps: List<(Text, Int)> = [("4", 4), (wheel_down(8), 5), ("2", 2), (click(6), 2), ("7", 27)]
+  for (keys, number) in steps { expect selected_party(player.send(keys)) == number }
+}
+
+test "a number stays ended when the mouse goes back to its party" {
+  expect selections(["4", wheel_down(8), wheel_up(8), "2"]) == [4, 5, 4, 2]
 }
 
 test "a number waits while the window is too small" {
