@@ -18,6 +18,19 @@ pub fn face(mood: Mood) {
   })
 }
 
+// The top of a list's screen. The three lines fit beside the face. At 80 by 23, one more would push
+// the last level out of sight.
+pub fn banner(mood: Mood, speech: Str, last_line: Str) {
+  ui.row(() => {
+    face(mood)
+    ui.column(width: :fill, () => {
+      ui.label("The Helpful Gremlin", style: Style { bold: true })
+      ui.text("“{speech}”", style: Style { italic: true })
+      ui.label(last_line, style: Style { color: :cyan })
+    })
+  })
+}
+
 // Says how many habits there are, in the colors that they flash in.
 pub fn secret_habits(count: Size) {
   ui.row(gap: 1, () => {

@@ -8,8 +8,26 @@ import ./puzzle { Puzzle }
 import ./scroll { Height }
 import ./shelf { Shelf }
 
+pub fn tally(shown: Shelf) -> Text { "{shown.solved_count()} of {shown.puzzles.size} solved" }
+
 // `row` draws a puzzle's row, given its number.
-pub fn show(edit shown: Shelf, name: Str, row: fn(Puzzle, Int)) {
+pub fn show(edit shown: Shelf, title: Str, row: fn(Puzzle, Int)) {
+  ui.panel("{title} · {tally(shown)}", padding: (1, 0), () => list(edit shown, title, row))
+}
+
+// The end of a row, which is the same in both lists.
+pub fn habits_and_score(shown: Puzzle) {
+  par = shown.level.par()
+  ui.label(shown.level.design.habits.size.with_noun("habit", "habits"), width: :fixed(9))
+  if shown.best is some(best) {
+    ui.label(
+      "{if best <= par { "★" } else { "✓" }} solved in {best} keys, par {par}",
+      style: Style { color: :green },
+    )
+  }
+}
+
+fn list(edit shown: Shelf, name: Str, row: fn(Puzzle, Int)) {
   ui.control(name, height: :fill, _ => ui.with_size((_, room) => {
     height = Height.of(room) else return
     count = shown.puzzles.size
