@@ -10,9 +10,20 @@ pub type Query = Text where it.size <= max_characters
 // `unmatched` is closed too, but the list is saying that no party matches this text.
 pub type FindLine = closed | open(Query) | unmatched(Query)
 
-pub data Finder { line: FindLine = :closed, last_entered: Query? = none }
+pub type Finder { pub readonly line: FindLine = :closed, last_entered: Query? = none }
+
+pub fn Finder.new() -> Finder { Finder {} }
 
 pub fn Finder.is_open(self) -> Bool { @line is :open(_) }
+
+pub fn Finder.open(edit self) { @line = :open("") }
+
+pub fn Finder.close(edit self) { @line = :closed }
+
+// Takes away "No party matches".
+pub fn Finder.dismiss_message(edit self) {
+  if @line is :unmatched(_) { @close() }
+}
 
 // The line has no caret to move, so only characters and Backspace do anything.
 pub fn Finder.press(edit self, key: Key) {
@@ -37,7 +48,7 @@ pub fn Finder.enter(edit self, edit parties: Shelf) {
   }
 
   if @line is :open(typed) and not typed.is_empty() { @last_entered = typed }
-  @line = :closed
+  @close()
   text = @last_entered else return
   if search.next_match(parties, text) is some(at) {
     parties.selected = at

@@ -1,4 +1,5 @@
-// The row under the list of parties that has the Find line, and what each key does while it's open.
+// The row under the list of parties that has the Find line, and the keys that open, edit and close
+// it.
 import extra/term_ui as ui
 import extra/tui { Style }
 import ./finder { Finder, FindLine }
@@ -18,7 +19,11 @@ pub fn show(line: FindLine) {
   }
 }
 
-pub fn typing_keys(edit find: Finder, edit parties: Shelf) {
+pub fn keys_while_closed(edit find: Finder) {
+  if ui.is_pressed(:char('/'), help: "find") { find.open() }
+}
+
+pub fn keys_while_open(edit find: Finder, edit parties: Shelf) {
   ui.intercept_keys(event => {
     if puzzle_view.editing_key(event) is some(key) { find.press(key) }
 
@@ -27,5 +32,5 @@ pub fn typing_keys(edit find: Finder, edit parties: Shelf) {
   })
 
   if ui.is_pressed(:enter, help: "find") { find.enter(edit parties) }
-  if ui.is_pressed(:escape, help: "cancel") { find.line = :closed }
+  if ui.is_pressed(:escape, help: "cancel") { find.close() }
 }

@@ -16,7 +16,7 @@ pub data Game {
   is_playing: Bool = false,
   // The number that she's typing in the list of parties, or 0 if she hasn't begun one.
   typed_number: Size = 0,
-  finder: Finder = Finder {},
+  finder: Finder = Finder.new(),
   // The best scores from this run that haven't reached the file yet.
   unsaved: List<Score> = [],
   // A level has just been solved or the game is ending, and main hasn't yet tried to save.

@@ -18,7 +18,7 @@ pub fn show(edit state: Game, columns: Int) {
   gremlin_view.banner(mood, speech, "Surprise parties: {shelf_view.tally(state.parties)}")
   ui.column(padding: (2, 1), () => ui.text(instructions))
   warnings_view.show(state, columns)
-  shelf_view.show(edit state.levels, "Levels", level_row)
+  state.levels.selected = shelf_view.show(edit state.levels, "Levels", level_row)
   if ui.is_pressed(:enter, help: "play") { state.is_playing = true }
   if ui.is_pressed(:char('s'), help: "surprise parties") { state.series = :parties }
   if ui.is_pressed(:char('q'), help: "quit") { ui.quit() }

@@ -14,44 +14,49 @@ pub fn show(edit state: Game, columns: Int) {
     "Type a number to jump to it.",
   )
   warnings_view.show(state, columns)
-  was_selected = state.parties.selected
-  shelf_view.show(edit state.parties, "Surprise parties", party_row)
+  chosen = shelf_view.show(edit state.parties, "Surprise parties", party_row)
   finder_view.show(state.finder.line)
+
+  // While the Find line is open, whatever the mouse chooses is ignored.
   if state.finder.is_open() {
-    // The mouse can't be intercepted, so whatever it chose is put back.
-    state.parties.selected = was_selected
-    return finder_view.typing_keys(edit state.finder, edit state.parties)
+    return finder_view.keys_while_open(edit state.finder, edit state.parties)
   }
 
-  // The mouse can choose a party too, and isn't intercepted.
-  if state.parties.selected != was_selected { state.typed_number = 0 }
-  list_keys(edit state)
+  if ui.is_pressed(:enter, help: "play") { state.is_playing = true }
+  finder_view.keys_while_closed(edit state.finder)
+  select_party(edit state, chosen)
+  if ui.is_pressed(:escape, help: "menu") { state.series = :levels }
+  if ui.is_pressed(:char('q'), help: "quit") { ui.quit() }
 }
 
-fn list_keys(edit state: Game) {
+// Selects the party that she chose in the list, or whose number she's typing. Choosing another
+// party ends that number, and so does any key but a digit.
+fn select_party(edit state: Game, chosen: Size) {
+  var ends_number = chosen != state.parties.selected
+  state.parties.selected = chosen
   ui.intercept_keys(event => {
-    state.finder.line = :closed  // Any key takes away "No party matches".
+    // Any key does this. A handler of its own would cost each key another run of the view.
+    state.finder.dismiss_message()
     if event is :key(:char(char), :plain | :shift) and char.to_digit(10) is some(digit) {
       state.type_digit(digit)
       return true
     }
 
-    state.typed_number = 0
+    ends_number = true
     false
   })
 
-  if ui.is_pressed(:enter, help: "play") { state.is_playing = true }
-  if ui.is_pressed(:char('/'), help: "find") { state.finder.line = :open("") }
-  if ui.is_pressed(:escape, help: "menu") { state.series = :levels }
-  if ui.is_pressed(:char('q'), help: "quit") { ui.quit() }
+  if ends_number { state.typed_number = 0 }
 }
 
-const longest_invitation = 21
+// The longest invitation in src/parties.txt, which never changes. NOTES.md allows 24 characters,
+// but a column that wide would take room from the score.
+const invitation_columns = 21
 
 fn party_row(shown: Puzzle, number: Int) {
   ui.row(gap: 2, () => {
     ui.label("{number}", align: :right, width: :fixed(3))
-    ui.label(shown.level.design.invitation, width: :fixed(longest_invitation))
+    ui.label(shown.level.design.invitation, width: :fixed(invitation_columns))
     shelf_view.habits_and_score(shown)
   })
 }

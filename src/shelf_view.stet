@@ -10,9 +10,16 @@ import ./shelf { Shelf }
 
 pub fn tally(shown: Shelf) -> Text { "{shown.solved_count()} of {shown.puzzles.size} solved" }
 
-// `row` draws a puzzle's row, given its number.
-pub fn show(edit shown: Shelf, title: Str, row: fn(Puzzle, Int)) {
-  ui.panel("{title} · {tally(shown)}", padding: (1, 0), () => list(edit shown, title, row))
+// Returns the position that a key or the mouse has just chosen, or else the selected one. It's for
+// the caller to move the selection there. `row` draws a puzzle's row, given its number.
+pub fn show(edit shown: Shelf, title: Str, row: fn(Puzzle, Int)) -> Size {
+  var chosen = shown.selected
+  ui.panel(
+    "{title} · {tally(shown)}",
+    padding: (1, 0),
+    () => list(edit shown, edit chosen, title, row),
+  )
+  chosen
 }
 
 // The end of a row, which is the same in both lists.
@@ -27,7 +34,7 @@ pub fn habits_and_score(shown: Puzzle) {
   }
 }
 
-fn list(edit shown: Shelf, name: Str, row: fn(Puzzle, Int)) {
+fn list(edit shown: Shelf, edit chosen: Size, name: Str, row: fn(Puzzle, Int)) {
   ui.control(name, height: :fill, _ => ui.with_size((_, room) => {
     height = Height.of(room) else return
     count = shown.puzzles.size
@@ -40,7 +47,7 @@ fn list(edit shown: Shelf, name: Str, row: fn(Puzzle, Int)) {
           style = if at == shown.selected { ui.theme().selection } else { Style {} }
           ui.column(style: style, () => {
             row(shown.puzzles[at], at + 1)
-            if ui.is_clicked() { shown.selected = at }
+            if ui.is_clicked() { chosen = at }
           })
         },
       )
@@ -50,7 +57,7 @@ fn list(edit shown: Shelf, name: Str, row: fn(Puzzle, Int)) {
 
     ui.on_event(event => {
       step = rows_moved(event, count, height) else return false
-      shown.selected = (shown.selected + step).clamp(0, count - 1)
+      chosen = (shown.selected + step).clamp(0, count - 1)
       true
     })
   }))
