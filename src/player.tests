@@ -75,3 +75,9 @@ pub fn Player.wait(edit self, time: Duration) -> ignorable tui.Frame {
     if remaining == 0s { return frame }
   }
 }
+
+// The screen after these keys, and a moment's thought.
+pub fn Player.ponder(edit self, keys: Str) -> tui.Frame {
+  @send(keys)
+  @wait(200ms)
+}

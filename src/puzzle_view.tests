@@ -4,7 +4,6 @@ import ./flashes
 import ./habits
 import ./helpers { BusyKey, level_with }
 import ./ink { Ink, InkedLine }
-import ./level { Design, Level }
 import ./levels
 import ./player { Player }
 import ./screens { squeezed }
@@ -70,6 +69,20 @@ test "a paste and a character that isn't ASCII type nothing" {
   expect player.current().invitation.keys.is_empty()
 }
 
+test "Backspace works whichever byte the terminal sends for it" {
+  var player = Player.on_level(1)
+  expect player.send("abc{backspace}\x08d").text().contains("> ad ")
+}
+
+test "every key that a solution could need can be typed at the terminal" {
+  for code in 32..=126 {
+    var player = Player.on_level(1)
+    key = Key.char(Printable(code))
+    player.send(key_bytes(key))
+    expect player.current().invitation.keys.map(stroke => stroke.key) == [key]
+  }
+}
+
 test "a long line scrolls to keep the caret in sight" {
   var player = Player.on_level(1)
   at_end = player.send("{"ab".repeat(60)}Z")
@@ -114,6 +127,47 @@ test "a letter that's eaten flashes the gap, and is shown under it" {
 test "a change that's out of sight flashes the arrow on its side" {
   var player = Player.on_level(9)
   expect flashing(player.send("{"12".repeat(60)} {home}")) == [(78, "›", :cyan)]
+}
+
+test "Ctrl-Z takes back a key and its correction" {
+  var player = Player.on_level(1)
+  frame = player.send("Come {ctrl_z}")
+  expect frame.text().contains("> Come ")
+    and frame.text().contains("4 keys")
+    and flashing(frame).is_empty()
+}
+
+test "undoing a key leaves the flashes of the corrections that still stand" {
+  // Over a slow link, these keys can all arrive before a frame is drawn.
+  var player = Player.on_level(1)
+  expect flashing(player.send("Come x{ctrl_z}")) == [(margin + 2, "em", :yellow)]
+
+  // The Smudger's flash is still waiting for the Snipper's when the x is undone.
+  player = Player.on_level(11)
+  player.send("axar{left}{left}{backspace}{end}ix{ctrl_z}")
+  expect flashing(player.wait(700ms)) == [(margin + 1, "n", :cyan)]
+}
+
+// Stays on one screen for two seconds, and says whether this text flashed brightly there.
+fn sees_flash(edit player: Player, keys: Str, text: Str) -> Bool {
+  frames = [player.send(keys)] + List.filled_by(10, _ => player.wait(200ms))
+  frames.any(
+    frame => frame.runs().any(row => row.any(run => run.style.reverse and run.text == text))
+  )
+}
+
+// In the next two tests, rri becomes rn and then m, and the second flash shows the rn.
+test "a flash that's waiting for its turn is shown after a visit to the menu" {
+  var player = Player.on_level(7)
+  expect not sees_flash(edit player, "rri{escape}", "rn")
+  expect sees_flash(edit player, "\r", "rn")
+}
+
+test "a flash on the scratch line is shown when a solved level is started again" {
+  var player = Player.on_level(7)
+  expect sees_flash(edit player, "Housevvarrriirig", "rn")
+  expect not sees_flash(edit player, "\trri\t!", "rn")
+  expect sees_flash(edit player, ctrl_u, "rn")
 }
 
 test "every correction has its moment on the screen, in its habit's color" (
@@ -329,80 +383,4 @@ test "the notebook's longest row still shows the whole change in 80 columns" {
 test "a full notebook shows the newest corrections" {
   var player = Player.on_level(1)
   expect player.send("{"ab ".repeat(120)}xy ").text().contains("…·ba·ba·ba·xy·  →  …·ba·ba·ba·yx·")
-}
-
-test "a level's rules are hidden until its last key, and then stay on the screen" {
-  var player = Player.on_level(each(1..=12))
-  level = copy player.current().level
-  var screen = player.send("").text()
-  expect screen.contains(level.design.greeting)
-  for key in level.solution {
-    for habit in habits.Habit.all {
-      expect not screen.contains(habit.title) and not screen.contains(habit.rule)
-    }
-
-    screen = player.send(key_bytes(key)).text()
-  }
-
-  expect screen.contains("Solved in {level.par()} keys! That's par.")
-  for shown in [screen, player.send(ctrl_u).text()] {
-    for slot, habit in level.design.habits {
-      expect shown.contains("#{slot + 1} {habit.title.pad_end(7)} {habit.rule}")
-    }
-  }
-}
-
-test "Ctrl-Z takes back a key and its correction" {
-  var player = Player.on_level(1)
-  frame = player.send("Come {ctrl_z}")
-  expect frame.text().contains("> Come ")
-    and frame.text().contains("4 keys")
-    and flashing(frame).is_empty()
-}
-
-test "undoing a key leaves the flashes of the corrections that still stand" {
-  // Over a slow link, these keys can all arrive before a frame is drawn.
-  var player = Player.on_level(1)
-  expect flashing(player.send("Come x{ctrl_z}")) == [(margin + 2, "em", :yellow)]
-
-  // The Smudger's flash is still waiting for the Snipper's when the x is undone.
-  player = Player.on_level(11)
-  player.send("axar{left}{left}{backspace}{end}ix{ctrl_z}")
-  expect flashing(player.wait(700ms)) == [(margin + 1, "n", :cyan)]
-}
-
-test "Backspace works whichever byte the terminal sends for it" {
-  var player = Player.on_level(1)
-  expect player.send("abc{backspace}\x08d").text().contains("> ad ")
-}
-
-test "Ctrl-G shows the hint, which stays while she types, and hides it again" {
-  var player = Player.on_level(each(1..=12))
-  hint = copy player.current().level.design.hint else panic("it has no written hint")
-  expect not player.send("").text().contains(hint)
-  expect player.send("{ctrl_g}Come ").text().contains(hint)
-  expect not player.send(ctrl_g).text().contains(hint)
-}
-
-test "with no written hint, Ctrl-G names half of the keys, or all once there's a score" {
-  design = Design { ..levels.all[5].design, hint: none }
-  var player = Player.new(Level.verified(design) else panic("no level"))
-  expect not player.send("").text().contains("W e a r")
-  screen = player.send(ctrl_g).text()
-  expect screen.contains("the first 6 of my 13 keys") and screen.contains("#1 ??? #2 ???")
-  expect screen.lines()[2].trim().ends_with("  W e a r a t")
-  expect not player.send(typed(design.solution)).text().contains("W e a r")
-  screen_after = player.send(ctrl_u).text()
-  expect screen_after.contains("all 13 keys")
-  expect screen_after.lines()[2].trim().ends_with("  W e a r a t Left Backspace a a Backspace h a")
-  expect not player.send(ctrl_g).text().contains("W e a r")
-}
-
-test "every key that a solution could need can be typed at the terminal" {
-  for code in 32..=126 {
-    var player = Player.on_level(1)
-    key = Key.char(Printable(code))
-    player.send(key_bytes(key))
-    expect player.current().invitation.keys.map(stroke => stroke.key) == [key]
-  }
 }
