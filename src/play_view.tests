@@ -1,13 +1,15 @@
 // When Enter goes on from a puzzle, and where to.
+import server/scenarios { HostProcess, wait }
 import ./game { Series }
 import ./levels
+import ./machine { on_machine, press, quit, screen, start_game }
 import ./model_puzzle { ModelPuzzle }
 import ./moves { Move }
 import ./player { Player }
 import ./samples { all_parties, nth_party, score_for, solution_of }
 import ./scores { Score }
 import ./screens { selected_row }
-import ./typing { end, escape, up }
+import ./typing { ctrl_u, end, escape, typed, up }
 
 test "Enter goes on only once the level is solved, and reveals nothing of the next" {
   var hasty = Player.in_menu(), player = Player.in_menu()
@@ -63,4 +65,37 @@ test "whatever she has done in a puzzle, Enter goes on just when it should, and 
     expect twin.state.shelf(series).selected == if goes_on and not is_last { at + 1 } else { at }
     expect twin.state.shelf(series).puzzles[at] == player.state.current()
   }
+}
+
+// The screen a second after these keys, which may do nothing.
+fn settled(app: HostProcess, script: Str) -> Text {
+  app.type_text(typed(script))
+  wait(1s)
+  screen(app)
+}
+
+test "Enter goes on from what was solved on another day, while its line is empty" with scenarios {
+  on_machine(() => {
+    earlier = start_game(party: 2)
+    press(earlier, solution_of(nth_party(2)), "Solved")
+    press(earlier, "{escape}300\r{solution_of(nth_party(300))}\r", "2 of 300 solved")
+    press(earlier, "{escape}\r{solution_of(levels.all[0])}", "Solved in 17")
+    quit(earlier)
+
+    app = start_game(party: 1)
+    expect settled(app, "\r").contains("Surprise party 1")
+    press(app, "{solution_of(nth_party(1))}\r", "Surprise party 2")
+    trying = settled(app, "a\r")
+    expect trying.contains("Surprise party 2") and trying.contains("· 1 key ·")
+    press(app, "{ctrl_u}\r", "Surprise party 3")
+    expect settled(app, "\r").contains("Surprise party 3")
+    press(app, "{escape}300\r", "Surprise party 300")
+    press(app, "\r", "3 of 300 solved")
+    press(app, "{escape}\r", "1. A finishing touch")
+    press(app, "\r", "2. Waste not")
+    row = press(app, "{escape}s2", "Meet me at the zoo")
+      .lines()
+      .first_where(line => line.contains("zoo"))
+    expect row is some(line) and line.contains("★ solved in 22 keys")
+  })
 }

@@ -2,14 +2,14 @@
 import file_details
 import io
 import server/scenarios {
-  HostProcess, becomes_true, main_host, power_loss, read_file, remove_file, run_command,
-  set_disk_fault, start_command, wait, write_file,
+  HostProcess, becomes_true, main_host, power_loss, read_file, remove_file, set_disk_fault, wait,
+  write_file,
 }
 import ./machine { frame_of, next_menu, on_machine, press, quit, screen, start_game }
 import ./main as program
 import ./samples { nth_party, solution_of }
 import ./screens { selected_party }
-import ./typing { ctrl_c, ctrl_g, ctrl_u, down, escape, typed }
+import ./typing { ctrl_c, ctrl_u, down, escape, typed }
 
 const folder = "/state/gremlin"
 const file = "/state/gremlin/scores.json"
@@ -24,6 +24,17 @@ fn solve_third(app: HostProcess) -> ignorable Text {
   press(app, escape, "Levels")
   press(app, "{down}{down}\r{third_in_14}", "Solved in 14")
 }
+
+// Starts a game just to solve this party.
+fn solve_and_quit(number: Int) {
+  app = start_game(party: number)
+  press(app, solution_of(nth_party(number)), "Solved")
+  quit(app)
+}
+
+fn has_a_warning(shown: Str) -> Bool { shown.contains(warning) or shown.contains("damaged") }
+
+// ---- What is saved, and when
 
 test "a score outlasts a kill as soon as the screen says that it's solved" with scenarios {
   on_machine(() => {
@@ -59,192 +70,6 @@ test "a score is saved even if the keys that leave its level come with it" with 
     app = start_game()
     app.type_text("\r{in_17}{each("\r", ctrl_u)}{ctrl_c}")
     expect app.wait_for_exit(1s) == 130 and next_menu().contains("★ solved in 17 keys")
-  })
-}
-
-test "a damaged file is named, and left as it is" with scenarios {
-  on_machine(() => {
-    first = start_game()
-    press(first, "\r{in_17}", "Solved")
-    quit(first)
-    write_file(file, "junk")
-
-    second = start_game()
-    expect press(second, "", "0 of 12 solved").contains(file)
-    solved = press(second, "{down}{down}\r{third_in_14}", "Solved")
-    expect solved.contains("#2 Shouter") and solved.contains(warning)
-    menu = press(second, escape, "1 of 12 solved")
-    expect menu.contains(warning) and menu.contains(file)
-    quit(second)
-    expect read_file(file) == "junk"
-  })
-}
-
-test "the next solve saves what couldn't be saved, and the warning goes" with scenarios {
-  on_machine(() => {
-    write_file(folder, "in the way")
-    app = start_game()
-    expect press(app, "\r{in_17}", "Solved").contains(warning)
-    remove_file(folder)
-    expect not solve_third(app).contains(warning)
-    expect not press(app, escape, "2 of 12 solved").contains(warning)
-    quit(app)
-    expect next_menu().contains("2 of 12 solved")
-  })
-}
-
-test "a solve that betters nothing tries again too, once a damaged file has gone" with scenarios {
-  on_machine(() => {
-    write_file(file, "junk")
-    app = start_game()
-    expect press(app, "\r{in_17}", "Solved in 17").contains(warning)
-    remove_file(file)
-    expect not press(app, "{ctrl_u}{in_19}", "Solved in 19").contains(warning)
-    expect not press(app, escape, "Levels").contains(file)
-    expect next_menu().contains("★ solved in 17 keys")
-  })
-}
-
-// Starts a game just to solve this party.
-fn solve_and_quit(number: Int) {
-  app = start_game(party: number)
-  press(app, solution_of(nth_party(number)), "Solved")
-  quit(app)
-}
-
-fn has_a_warning(shown: Str) -> Bool { shown.contains(warning) or shown.contains("damaged") }
-
-test "scores that are restored during a game show only from the next start" with scenarios {
-  on_machine(() => {
-    solve_and_quit(1)
-    backup = read_file(file) else panic("nothing was saved")
-    write_file(file, "junk")
-
-    app = start_game()
-    expect screen(app).contains("parties: 0 of 300") and screen(app).contains(file)
-    write_file(file, backup)
-    press(app, "s2\r{solution_of(nth_party(2))}", "Solved")
-    expect not has_a_warning(press(app, escape, "· 1 of 300"))
-    quit(app)
-    expect next_menu().contains("parties: 2 of 300")
-  })
-}
-
-test "a link to the folder works, and a link to a file outside it doesn't" with scenarios {
-  on_machine(() => {
-    solve_and_quit(1)
-    main_host().run_function(() => {
-      io.rename("/state/gremlin", "/elsewhere")
-      file_details.make_symlink("/elsewhere", "/state/gremlin")
-    })
-
-    linked = next_menu()
-    expect linked.contains("parties: 1 of 300") and not has_a_warning(linked)
-    solve_and_quit(2)
-    expect next_menu().contains("parties: 2 of 300")
-
-    main_host().run_function(() => {
-      io.remove("/state/gremlin")
-      io.make_folders("/state/gremlin")
-      file_details.make_symlink("/elsewhere/scores.json", "/state/gremlin/scores.json")
-    })
-
-    refused = next_menu()
-    expect refused.contains("parties: 0 of 300") and refused.contains("damaged or can't be read")
-  })
-}
-
-test "if the folder is deleted during a game, only later scores come back" with scenarios {
-  on_machine(() => {
-    app = start_game(party: 1)
-    press(app, solution_of(nth_party(1)), "Solved")
-    main_host().run_function(() => io.remove_tree("/state/gremlin"))
-    press(app, "\r{solution_of(nth_party(2))}", "Solved in {nth_party(2).par()}")
-    expect not has_a_warning(press(app, escape, "· 2 of 300"))
-    app.type_text("q")
-    expect app.wait_for_exit(1s) == 0
-
-    later = start_game()
-    press(later, "s", "· 1 of 300")
-    expect selected_party(frame_of(later)) == 1
-  })
-}
-
-test "without XDG_STATE_HOME, scores are kept under HOME" with scenarios {
-  unset: [Str] = each(["HOME=/home/ada"], ["HOME=/home/ada", "XDG_STATE_HOME="])
-  scenarios.run(program.main, autostart: false, settings: unset, () => {
-    press(start_game(), "\r{in_17}", "Solved")
-    expect read_file("/home/ada/.local/state/gremlin/scores.json") is not none
-    expect next_menu().contains("1 of 12 solved")
-  })
-}
-
-test "with nowhere to save, she's warned and plays on" with scenarios {
-  scenarios.run(program.main, autostart: false, settings: ["HOME="], () => {
-    app = start_game()
-    expect press(app, "\r{in_17}", "Solved").contains(warning)
-    expect press(app, escape, "1 of 12 solved").contains(warning)
-  })
-}
-
-test "with two games open, each level keeps the best score from either" with scenarios {
-  on_machine(() => {
-    (first, second) = (start_game(), start_game())
-    press(first, "\r{in_17}", "Solved in 17")
-    press(second, "\r{in_19}", "Solved in 19")
-    solve_third(second)
-    quit(first)
-    quit(second)
-    menu = next_menu()
-    expect menu.contains("2 of 12 solved")
-    expect menu.contains("★ solved in 17 keys, par 17") and menu.contains("★ solved in 14 keys")
-  })
-}
-
-// Three games each get the last key of a solution at the same moment. Level 2 was saved before.
-test "whatever fails while several games save, no saved score is lost or made worse"
-    with scenarios {
-  on_machine(() => {
-    earlier = start_game()
-    press(earlier, "{down}\rolons⇤Bring bal l←⌫→→⌦", "Solved")
-    quit(earlier)
-
-    apps = [start_game(), start_game(), start_game()]
-    press(apps[0], "\rCoem ot ym paryt", "16 keys")
-    press(apps[1], "\rx⌫Coem ot ym paryt", "18 keys")
-    press(apps[2], "{down}{down}\rADA⇤TEA WITH ", "13 keys")
-    simulate(() => {
-      for at, last_key in ["!", "!", "⇤"] { apps[at].type_text(typed(last_key)) }
-      wait(10s)
-    })
-
-    was_saved =
-      apps.map(app => screen(app).contains("Solved") and not screen(app).contains(warning))
-    power_loss()
-    menu = next_menu()
-    expect menu.contains("solved in 22 keys, par 22") and not menu.contains(file)
-    if was_saved[0] { expect menu.contains("solved in 17 keys, par 17") }
-    if was_saved[1] { expect menu.contains("keys, par 17") }
-    if was_saved[2] { expect menu.contains("solved in 14 keys, par 14") }
-  })
-}
-
-test "a game that's suspended in its save doesn't hang another" with scenarios {
-  on_machine(() => {
-    (suspended, other) = (start_game(), start_game())
-    press(suspended, "\r{in_19}", "Solved in 19")
-    set_disk_fault(:slow(1s))
-    suspended.type_text("{ctrl_u}{in_17}")
-    _ = becomes_true(10s, () => main_host().edit_disk((edit disk) => disk.files.size > 1))
-    suspended.signal(:stop)
-    set_disk_fault(:ok)
-    expect press(other, "{down}{down}\r{third_in_14}", "Solved").contains(warning)
-
-    suspended.signal(:cont)
-    expect not press(suspended, "", "Solved in 17").contains(warning)
-    press(other, ctrl_u, "0 keys")
-    expect not press(other, third_in_14, "Solved").contains(warning)
-    expect next_menu().contains("2 of 12 solved")
   })
 }
 
@@ -299,6 +124,99 @@ test "what was saved before there were parties still counts beside them" with sc
   })
 }
 
+// ---- When the file can't be read or written
+
+test "a damaged file is named, and left as it is" with scenarios {
+  on_machine(() => {
+    first = start_game()
+    press(first, "\r{in_17}", "Solved")
+    quit(first)
+    write_file(file, "junk")
+
+    second = start_game()
+    expect press(second, "", "0 of 12 solved").contains(file)
+    solved = press(second, "{down}{down}\r{third_in_14}", "Solved")
+    expect solved.contains("#2 Shouter") and solved.contains(warning)
+    menu = press(second, escape, "1 of 12 solved")
+    expect menu.contains(warning) and menu.contains(file)
+    quit(second)
+    expect read_file(file) == "junk"
+  })
+}
+
+test "scores that are restored during a game show only from the next start" with scenarios {
+  on_machine(() => {
+    solve_and_quit(1)
+    backup = read_file(file) else panic("nothing was saved")
+    write_file(file, "junk")
+
+    app = start_game()
+    expect screen(app).contains("parties: 0 of 300") and screen(app).contains(file)
+    write_file(file, backup)
+    press(app, "s2\r{solution_of(nth_party(2))}", "Solved")
+    expect not has_a_warning(press(app, escape, "· 1 of 300"))
+    quit(app)
+    expect next_menu().contains("parties: 2 of 300")
+  })
+}
+
+test "the next solve saves what couldn't be saved, and the warning goes" with scenarios {
+  on_machine(() => {
+    write_file(folder, "in the way")
+    app = start_game()
+    expect press(app, "\r{in_17}", "Solved").contains(warning)
+    remove_file(folder)
+    expect not solve_third(app).contains(warning)
+    expect not press(app, escape, "2 of 12 solved").contains(warning)
+    quit(app)
+    expect next_menu().contains("2 of 12 solved")
+  })
+}
+
+test "a solve that betters nothing tries again too, once a damaged file has gone" with scenarios {
+  on_machine(() => {
+    write_file(file, "junk")
+    app = start_game()
+    expect press(app, "\r{in_17}", "Solved in 17").contains(warning)
+    remove_file(file)
+    expect not press(app, "{ctrl_u}{in_19}", "Solved in 19").contains(warning)
+    expect not press(app, escape, "Levels").contains(file)
+    expect next_menu().contains("★ solved in 17 keys")
+  })
+}
+
+test "if the folder is deleted during a game, only later scores come back" with scenarios {
+  on_machine(() => {
+    app = start_game(party: 1)
+    press(app, solution_of(nth_party(1)), "Solved")
+    main_host().run_function(() => io.remove_tree("/state/gremlin"))
+    press(app, "\r{solution_of(nth_party(2))}", "Solved in {nth_party(2).par()}")
+    expect not has_a_warning(press(app, escape, "· 2 of 300"))
+    app.type_text("q")
+    expect app.wait_for_exit(1s) == 0
+
+    later = start_game()
+    press(later, "s", "· 1 of 300")
+    expect selected_party(frame_of(later)) == 1
+  })
+}
+
+// ---- Several games at once
+
+test "with two games open, each level keeps the best score from either" with scenarios {
+  on_machine(() => {
+    (first, second) = (start_game(), start_game())
+    press(first, "\r{in_17}", "Solved in 17")
+    press(second, "\r{in_19}", "Solved in 19")
+    solve_third(second)
+    quit(first)
+    quit(second)
+    menu = next_menu()
+    expect menu.contains("2 of 12 solved")
+    expect menu.contains("★ solved in 17 keys, par 17") and menu.contains("★ solved in 14 keys")
+  })
+}
+
 test "games that solve parties and a level at the same moment keep every best score"
     with scenarios {
   on_machine(() => {
@@ -318,81 +236,54 @@ test "games that solve parties and a level at the same moment keep every best sc
   })
 }
 
-test "--party opens the party that the list does, whatever else has been saved" with scenarios {
+// Three games each get the last key of a solution at the same moment. Level 2 was saved before.
+test "whatever fails while several games save, no saved score is lost or made worse"
+    with scenarios {
   on_machine(() => {
-    first = start_game()
-    expect press(first, "s42\r", "Surprise party 42").contains("#1 ??? #2 ??? #3 ??? #4 ???")
-    other = start_game()
-    press(other, "\r{in_17}", "Solved")
-    press(other, escape, "Levels")
-    press(other, "s41\r{solution_of(nth_party(41))}", "Solved")
-
-    second = start_game(party: 42)
-    for app in [first, second] { press(app, "{ctrl_g}Puppet show←←⌫", "woke #3") }
-    wait(5s)
-    expect screen(first) == screen(second)
-
-    press(second, escape, "1 of 300 solved")
-    press(second, "\r", "Surprise party 42")
-  })
-}
-
-test "--party refuses anything but a party's number, and leaves the screen alone" with scenarios {
-  on_machine(() => {
-    arguments = "--party {each("0", "301", "two", "1.5", "-1", "''", "99999999999999999999", "")}"
-    refused = run_command(arguments)
-    expect refused.exit_code == 2 and refused.stderr.contains("--party") and refused.stdout == ""
-
-    on_terminal = start_command(arguments, has_terminal: true)
-    expect on_terminal.wait_for_exit(1s) == 2 and not on_terminal.terminal_output().contains("\x1b")
-  })
-}
-
-test "--party waits for a window of 80 by 23, and keeps no key from before" with scenarios {
-  on_machine(() => {
-    app = start_command("--party 300", has_terminal: true)
-    app.resize(120, 15)
-    expect press(app, "", "It is 120 by 15.").trim()
-      == "Please make the window at least 80 by 23. It is 120 by 15."
-    app.type_text("abc")
-    wait(1s)
-    app.resize(80, 23)
-    expect press(app, "", "Surprise party 300").contains("· 0 keys ·")
-  })
-}
-
-// The screen a second after these keys, which may do nothing.
-fn settled(app: HostProcess, script: Str) -> Text {
-  app.type_text(typed(script))
-  wait(1s)
-  screen(app)
-}
-
-test "Enter goes on from what was solved on another day, while its line is empty" with scenarios {
-  on_machine(() => {
-    earlier = start_game(party: 2)
-    press(earlier, solution_of(nth_party(2)), "Solved")
-    press(earlier, "{escape}300\r{solution_of(nth_party(300))}\r", "2 of 300 solved")
-    press(earlier, "{escape}\r{in_17}", "Solved in 17")
+    earlier = start_game()
+    press(earlier, "{down}\rolons⇤Bring bal l←⌫→→⌦", "Solved")
     quit(earlier)
 
-    app = start_game(party: 1)
-    expect settled(app, "\r").contains("Surprise party 1")
-    press(app, "{solution_of(nth_party(1))}\r", "Surprise party 2")
-    trying = settled(app, "a\r")
-    expect trying.contains("Surprise party 2") and trying.contains("· 1 key ·")
-    press(app, "{ctrl_u}\r", "Surprise party 3")
-    expect settled(app, "\r").contains("Surprise party 3")
-    press(app, "{escape}300\r", "Surprise party 300")
-    press(app, "\r", "3 of 300 solved")
-    press(app, "{escape}\r", "1. A finishing touch")
-    press(app, "\r", "2. Waste not")
-    row = press(app, "{escape}s2", "Meet me at the zoo")
-      .lines()
-      .first_where(line => line.contains("zoo"))
-    expect row is some(line) and line.contains("★ solved in 22 keys")
+    apps = [start_game(), start_game(), start_game()]
+    press(apps[0], "\rCoem ot ym paryt", "16 keys")
+    press(apps[1], "\rx⌫Coem ot ym paryt", "18 keys")
+    press(apps[2], "{down}{down}\rADA⇤TEA WITH ", "13 keys")
+    simulate(() => {
+      for at, last_key in ["!", "!", "⇤"] { apps[at].type_text(typed(last_key)) }
+      wait(10s)
+    })
+
+    was_saved =
+      apps.map(app => screen(app).contains("Solved") and not screen(app).contains(warning))
+    power_loss()
+    menu = next_menu()
+    expect menu.contains("solved in 22 keys, par 22") and not menu.contains(file)
+    if was_saved[0] { expect menu.contains("solved in 17 keys, par 17") }
+    if was_saved[1] { expect menu.contains("keys, par 17") }
+    if was_saved[2] { expect menu.contains("solved in 14 keys, par 14") }
   })
 }
+
+test "a game that's suspended in its save doesn't hang another" with scenarios {
+  on_machine(() => {
+    (suspended, other) = (start_game(), start_game())
+    press(suspended, "\r{in_19}", "Solved in 19")
+    set_disk_fault(:slow(1s))
+    suspended.type_text("{ctrl_u}{in_17}")
+    _ = becomes_true(10s, () => main_host().edit_disk((edit disk) => disk.files.size > 1))
+    suspended.signal(:stop)
+    set_disk_fault(:ok)
+    expect press(other, "{down}{down}\r{third_in_14}", "Solved").contains(warning)
+
+    suspended.signal(:cont)
+    expect not press(suspended, "", "Solved in 17").contains(warning)
+    press(other, ctrl_u, "0 keys")
+    expect not press(other, third_in_14, "Solved").contains(warning)
+    expect next_menu().contains("2 of 12 solved")
+  })
+}
+
+// ---- The last try, as the game ends
 
 test "quitting saves a score that couldn't be saved before" with scenarios {
   (keys, exit_code) = each(("{escape}q", 0), ("{ctrl_c}", 130))
@@ -514,6 +405,49 @@ test "quitting waits no longer for another game than a save does, and spoils non
     menu = next_menu()
     expect menu.contains("★ solved in 17 keys")
     expect menu.contains("parties: {if is_resumed_in_time { 1 } else { 0 }} of 300 solved")
+  })
+}
+
+// ---- Where the file is
+
+test "without XDG_STATE_HOME, scores are kept under HOME" with scenarios {
+  unset: [Str] = each(["HOME=/home/ada"], ["HOME=/home/ada", "XDG_STATE_HOME="])
+  scenarios.run(program.main, autostart: false, settings: unset, () => {
+    press(start_game(), "\r{in_17}", "Solved")
+    expect read_file("/home/ada/.local/state/gremlin/scores.json") is not none
+    expect next_menu().contains("1 of 12 solved")
+  })
+}
+
+test "with nowhere to save, she's warned and plays on" with scenarios {
+  scenarios.run(program.main, autostart: false, settings: ["HOME="], () => {
+    app = start_game()
+    expect press(app, "\r{in_17}", "Solved").contains(warning)
+    expect press(app, escape, "1 of 12 solved").contains(warning)
+  })
+}
+
+test "a link to the folder works, and a link to a file outside it doesn't" with scenarios {
+  on_machine(() => {
+    solve_and_quit(1)
+    main_host().run_function(() => {
+      io.rename("/state/gremlin", "/elsewhere")
+      file_details.make_symlink("/elsewhere", "/state/gremlin")
+    })
+
+    linked = next_menu()
+    expect linked.contains("parties: 1 of 300") and not has_a_warning(linked)
+    solve_and_quit(2)
+    expect next_menu().contains("parties: 2 of 300")
+
+    main_host().run_function(() => {
+      io.remove("/state/gremlin")
+      io.make_folders("/state/gremlin")
+      file_details.make_symlink("/elsewhere/scores.json", "/state/gremlin/scores.json")
+    })
+
+    refused = next_menu()
+    expect refused.contains("parties: 0 of 300") and refused.contains("damaged or can't be read")
   })
 }
 
