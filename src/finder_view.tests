@@ -170,9 +170,7 @@ test "the line and the message wait while the window is too small" {
 test "the line and the message fit in 80 by 23 with every warning" {
   var player = Player.in_list()
   player.send("300\r{solution_of(nth_party(300))}{escape}")
-
-  // This is how main leaves the game when it can't save.
-  player.state.is_save_due = false
+  player.fail_to_save()
   name = "{"/folder".repeat(88)}/gremlin/scores.json"
   player.state.unreadable_file = name
   text = "x".repeat(24)

@@ -3,6 +3,7 @@ import ./finder { Finder }
 import ./levels
 import ./parties
 import ./puzzle { Puzzle }
+import ./saving { Saving }
 import ./scores { Score }
 import ./shelf { Shelf }
 
@@ -17,10 +18,7 @@ pub data Game {
   // The number that she's typing in the list of parties, or 0 if she hasn't begun one.
   typed_number: Size = 0,
   finder: Finder = Finder.new(),
-  // The best scores from this run that haven't reached the file yet.
-  unsaved: List<Score> = [],
-  // A level has just been solved or the game is ending, and main hasn't yet tried to save.
-  is_save_due: Bool = false,
+  saving: Saving = :up_to_date,
   // The name of the file of scores, if it was damaged or couldn't be read at the start.
   unreadable_file: Text? = none,
 }
@@ -63,14 +61,14 @@ pub fn Game.type_digit(edit self, digit: Size) {
 // Call this when the selected puzzle has just been solved. Its score had been `earlier_best`.
 pub fn Game.note_solve(edit self, earlier_best: Size?) {
   solved = @current()
-  if solved.best is some(keys) and keys != earlier_best {
-    scores.add(edit @unsaved, Score { level: scores.id_of(solved.level), keys })
+  new_best: Score? = if solved.best is some(keys) and keys != earlier_best {
+    Score { level: scores.id_of(solved.level), keys }
+  } else {
+    none
   }
 
-  @is_save_due = true
+  @saving.note_solve(new_best)
 }
-
-pub fn Game.has_failed_to_save(self) -> Bool { not @unsaved.is_empty() and not @is_save_due }
 
 // Goes on to the next level or party, or after the last one, back to its list.
 pub fn Game.advance(edit self) {

@@ -146,8 +146,8 @@ test "solving a level or a party scores no other, and shows no other's rules" {
   expect_rules(player.send(solution_of(solved)), solved.design.habits)
 
   // The same has to hold at the next start.
-  expect player.state.unsaved == [score_for(solved)]
-  for state in [player.state, Game.new(player.state.unsaved)] {
+  expect player.state.saving.unsaved() == [score_for(solved)]
+  for state in [player.state, Game.new(player.state.saving.unsaved())] {
     for other in state.levels.puzzles + state.parties.puzzles {
       expect (other.revealed_habits() is not none) == (other.level == solved)
     }

@@ -28,7 +28,7 @@ claim never uses puzzle_view.show except [view.show]
 
 // Whatever is written goes through the one function that's proved to keep the saved scores.
 claim never uses files except [ScoreFile.load, ScoreFile.save]
-claim never uses ScoreFile.save except [progress.save_if_due]
+claim never uses ScoreFile.save except [progress.save_now]
 
 // Type a party invitation, in spite of the editor's secret corrections.
 data Options {
@@ -43,7 +43,7 @@ const time_to_stop = 5s
 // Takes over the terminal, runs the view until it ends, and then puts the terminal back.
 fn run_on_screen(edit app: Game, file: ScoreFile?) -> ui.Ending {
   // A score is left unsaved only if saving was tried after her last key.
-  claim if succeeds and file is not none and not app.unsaved.is_empty() {
+  claim if succeeds and file is not none and not app.saving.unsaved().is_empty() {
     after ui.run returned _ { ScoreFile.save called }
   }
 
@@ -60,8 +60,7 @@ fn run_on_screen(edit app: Game, file: ScoreFile?) -> ui.Ending {
     }
 
     // The keyboard is still raw here, so a second Ctrl-C can't cut this last try short.
-    app.is_save_due = true
-    progress.save_if_due(edit app, file)
+    progress.save_now(edit app, file)
     ended_by
   })
 

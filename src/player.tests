@@ -4,6 +4,7 @@ import extra/tui
 import ./game { Game }
 import ./keyboard
 import ./level { Level }
+import ./progress
 import ./puzzle { Puzzle }
 import ./scores { Score }
 import ./shelf { Shelf }
@@ -52,6 +53,9 @@ pub fn Player.send(edit self, keys: Str) -> ignorable tui.Frame {
     view.show(edit @state, @size.0, @size.1)
   })
 }
+
+// Tries to save as main does after a solve, with nowhere to keep the scores.
+pub fn Player.fail_to_save(edit self) { progress.save_if_due(edit @state, none) }
 
 // Changes the window's size without drawing a frame.
 pub fn Player.set_size(edit self, columns: Int, rows: Int) {

@@ -27,13 +27,15 @@ pub spec fn tracks_unsaved_scores(before: Game, after: Game) -> Bool {
   played = after.current()
   if before.shelf(after.series).puzzles.get(after.shelf(after.series).selected) is some(was)
       and was.best == played.best {
-    after.unsaved == before.unsaved
+    after.saving.unsaved() == before.saving.unsaved()
   } else {
-    played.best is some(keys) and after.is_save_due and {
+    played.best is some(keys) and after.saving is :due(_) and {
       earned = scores.Score { level: scores.id_of(played.level), keys }
-      scores.keeps(after.unsaved, before.unsaved)
-        and scores.keeps(after.unsaved, [earned])
-        and every score in after.unsaved { score == earned or before.unsaved.has(score) }
+      scores.keeps(after.saving.unsaved(), before.saving.unsaved())
+        and scores.keeps(after.saving.unsaved(), [earned])
+        and every score in after.saving.unsaved() {
+          score == earned or before.saving.unsaved().has(score)
+        }
     }
   }
 }

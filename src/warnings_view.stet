@@ -11,7 +11,7 @@ pub fn show(state: Game, columns: Int) {
 }
 
 pub fn unsaved(state: Game) {
-  if state.has_failed_to_save() { ui.label("Progress isn't being saved.", warning) }
+  if state.saving is :failed(_) { ui.label("Progress isn't being saved.", warning) }
 }
 
 // At 80 by 23, a longer name would leave no room for the list of levels.

@@ -29,9 +29,7 @@ test "every warning fits in 80 by 23, on the fullest screens that have one" {
   var player = Player.on_level(12)
   player.resize(80, 23)
   player.send(typed("eriot!⇤Gr→rlirisG⌫o→ "))
-
-  // This is how main leaves the game when it can't save.
-  player.state.is_save_due = false
+  player.fail_to_save()
   player.state.unreadable_file = "{"/folder".repeat(88)}/gremlin/scores.json"
   solved = player.send("")
   expect solved.text().contains("Progress isn't being saved")
@@ -46,9 +44,7 @@ test "the list of parties has the menu's warnings, even at 80 by 23" {
   var player = Player.on_party(300)
   player.resize(80, 23)
   player.send(solution_of(nth_party(300)))
-
-  // This is how main leaves the game when it can't save.
-  player.state.is_save_due = false
+  player.fail_to_save()
   name = "{"/folder".repeat(88)}/gremlin/scores.json"
   player.state.unreadable_file = name
   expect player.send("").text().contains("Progress isn't being saved")
