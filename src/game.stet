@@ -36,7 +36,7 @@ pub fn Game.new(saved: [Score] = []) -> Game {
   }
 
   var party_shelf = Shelf.new(parties.all(), saved)
-  party_shelf.selected = party_shelf.puzzles.find_where(party => party.best is none) else 0
+  party_shelf.selected = party_shelf.puzzles.find_where(party => not party.has_score()) else 0
   Game { levels: Shelf.new(levels.all, saved), parties: party_shelf }
 }
 

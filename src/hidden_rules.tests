@@ -59,14 +59,14 @@ fn expect_rules_only_when_solved(first: Size, moves: [Move]) -> ignorable Size {
       }
     }
 
-    is_revealed = is_playing and known[at].was_solved
+    is_revealed = is_playing and known[at].has_score
     expect_rules(
       player.ponder(move.bytes(played.solution)),
       if is_revealed { levels.all[at].design.habits } else { [] },
     )
   }
 
-  known.count(puzzle => puzzle.was_solved)
+  known.count(puzzle => puzzle.has_score)
 }
 
 test "a level's rules are on the screen just when she has solved it, whatever she does" (

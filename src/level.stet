@@ -30,7 +30,7 @@ pub fn Level.verified(take design: Design) -> Level? {
   Level { design, solution }
 }
 
-pub fn Level.is_solved_by(self, line: Line) -> Bool { line.text == @design.invitation.bytes }
+pub fn Level.is_matched_by(self, line: Line) -> Bool { line.text == @design.invitation.bytes }
 
 // The number of keys in the solution. A player may find a shorter one.
 pub fn Level.par(self) -> Size { @solution.size }

@@ -9,7 +9,7 @@ import ./warnings_view
 const instructions = "Type each invitation exactly. The editor has secret habits, so experiment on the scratch line and watch what flashes. Then move the caret, delete and split words to slip past the habits, or put them to work."
 
 pub fn show(edit state: Game, columns: Int) {
-  (mood, speech) = if state.levels.solved_count() == state.levels.puzzles.size {
+  (mood, speech) = if state.levels.scored_count() == state.levels.puzzles.size {
     (Mood.proud, "Every invitation sent, and I'm on the list! See you at the party.")
   } else {
     (Mood.watchful, "You look like you're planning a party. Let me help!")

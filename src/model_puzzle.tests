@@ -8,28 +8,28 @@ import ./moves { Command }
 pub data ModelPuzzle {
   lines: [List<Line>; 2] = [[Line {}], [Line {}]],
   focus: Size = 0,
-  was_solved: Bool = false,
+  has_score: Bool = false,
 }
 
-fn ModelPuzzle.is_solved(self, played: Level) -> Bool {
+fn ModelPuzzle.matches(self, played: Level) -> Bool {
   @lines[0].last()?.text == played.design.invitation.bytes
 }
 
 pub fn ModelPuzzle.lets_enter_go_on(self, played: Level) -> Bool {
-  @is_solved(played) or (@was_solved and @lines[0].last()?.text.size == 0)
+  @matches(played) or (@has_score and @lines[0].last()?.text.size == 0)
 }
 
 pub fn ModelPuzzle.press(edit self, played: Level, key: Key) {
-  if @is_solved(played) { return }
+  if @matches(played) { return }
   edit past = @lines[@focus]
   outcome = model.press(played.design.habits, past[past.size - 1], key) else return
   past.push(outcome.line)
-  if @is_solved(played) { @was_solved = true }
+  if @matches(played) { @has_score = true }
 }
 
 pub fn ModelPuzzle.obey(edit self, played: Level, command: Command) {
   if command is :wipe { @lines[@focus] = [Line {}] }
-  if @is_solved(played) { return }
+  if @matches(played) { return }
   if command is :switch_lines { @focus = 1 - @focus }
   if command is :undo and @lines[@focus].size > 1 { _ = @lines[@focus].pop() }
 }

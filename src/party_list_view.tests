@@ -47,7 +47,7 @@ test "every party resists typing it straight or backwards, and its solution earn
 
   // A solve at any point would have left a score, and the rules with it.
   expect_rules(player.send("{invitation}{ctrl_u}{typed(backwards)}{ctrl_u}"), [])
-  expect player.current().best is none
+  expect not player.current().has_score()
   expect_rules(player.send(solution_of(party)), party.design.habits)
   expect selected_row(player.send(escape))
     == "{number} {invitation} {party.design.habits.size} habits ★ solved in {party.par()} keys, par {party.par()}"

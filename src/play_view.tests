@@ -34,11 +34,11 @@ test "whatever she has done in a puzzle, Enter goes on just when it should, and 
   number: u16,
   moves: List<Move>,
 ) {
-  (series, was_solved) = (each(Series.all), each(false, true))
+  (series, has_score) = (each(Series.all), each(false, true))
   offered = if series is :parties { all_parties } else { levels.all }
   at = number % offered.size
   played = offered[at]
-  saved: List<Score> = if was_solved { [score_for(played)] } else { [] }
+  saved: List<Score> = if has_score { [score_for(played)] } else { [] }
   var player = Player { state: Game { ..Game.new(saved), series, is_playing: true } }
   edit open = player.state.shelf(series)
   open.selected = at
@@ -46,7 +46,7 @@ test "whatever she has done in a puzzle, Enter goes on just when it should, and 
 
   // Moves that are drawn seldom solve a level, so there's an attempt in the middle.
   attempt: List<Move> = [:command(:wipe), :answer, :finish, :command(:wipe)]
-  var known = ModelPuzzle { was_solved }
+  var known = ModelPuzzle { has_score }
   for move in [Move.command(:hint)] + moves.first_items(8) + attempt + moves.first_items(8) {
     if move is :command(:enter | :leave) { continue }
     for key in move.keys(played.solution) { known.press(played, key) }

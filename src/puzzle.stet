@@ -36,7 +36,7 @@ pub type Puzzle {
   claim replayed(@level.design.habits, @invitation.keys) == @invitation
   claim replayed(@level.design.habits, @scratch.keys) == @scratch
   // A finished invitation has the focus, so that it can be wiped, and has been scored.
-  claim if @is_solved() {
+  claim if @invitation_matches() {
     @focus is :invitation and @best is some(best) and best <= @invitation.keys.size
   }
   // It wasn't finished before its last key, so undoing can't finish it.
@@ -56,11 +56,11 @@ pub type Puzzle {
   }
   // The first score, which reveals the rules, comes only with a finished invitation.
   claim every method {
-    if old @best is none and @best is not none { @is_solved() }
+    if old @best is none and @best is not none { @invitation_matches() }
   }
   // A new score is the number of keys that finished the invitation, and is never a worse one.
   claim every method {
-    if @best != old @best { @is_solved() and @best == @invitation.keys.size }
+    if @best != old @best { @invitation_matches() and @best == @invitation.keys.size }
   }
   claim every method {
     if old @best is some(was) { @best is some(now) and now <= was }
@@ -74,20 +74,25 @@ pub fn Puzzle.new(take level: Level, best: Size? = none) -> Puzzle {
   Puzzle { level, best }
 }
 
-pub fn Puzzle.is_solved(self) -> Bool {
+// Her line is the invitation right now, which is when the screen says "Solved".
+pub fn Puzzle.invitation_matches(self) -> Bool {
   claim result == (@invitation.line.text == @level.design.invitation.bytes)
 
-  @level.is_solved_by(@invitation.line)
+  @level.is_matched_by(@invitation.line)
 }
 
-// She has solved it, now or before, and isn't in the middle of a try for a better score.
-pub fn Puzzle.is_done(self) -> Bool {
-  @is_solved() or (@best is not none and @invitation.line.text.is_empty())
+// She has finished the invitation, in this run or an earlier one. The lists count this as solved.
+// Claims read `best` itself, so that they'd catch a slip here.
+pub fn Puzzle.has_score(self) -> Bool { @best is not none }
+
+// Whether Enter goes on, which it doesn't in the middle of a try for a better score.
+pub fn Puzzle.can_go_on(self) -> Bool {
+  @invitation_matches() or (@has_score() and @invitation.line.text.is_empty())
 }
 
 // The rules stay revealed while she tries for a shorter solution.
 pub fn Puzzle.revealed_habits(self) -> [Habit]? {
-  if @best is none { none } else { @level.design.habits[..] }
+  if @has_score() { @level.design.habits[..] } else { none }
 }
 
 // The start of the solution, for a level that has no written hint.
@@ -99,7 +104,7 @@ pub fn Puzzle.hinted_keys(self) -> [Key] {
     result.size == @level.par()
   }
 
-  if @best is none { @level.solution[..@level.par() / 2] } else { @level.solution[..] }
+  if @has_score() { @level.solution[..] } else { @level.solution[..@level.par() / 2] }
 }
 
 pub fn Puzzle.pad(self, place: Place) -> read Pad {
@@ -118,25 +123,25 @@ pub fn Puzzle.tick(edit self, place: Place) {
   @clocks[Int(place)] += frame_time
 }
 
-// A solved puzzle ignores keys, so that one key too many can't spoil it.
+// A finished invitation ignores keys, so that one key too many can't spoil it.
 pub fn Puzzle.press(edit self, key: Key) {
   // She always gets to type again. The two exceptions panic only for a position beyond 2^56.
   claim terminates
   claim never panics except [line.Splice.moved, line.Splice.new_end]
-  claim if @is_solved() and not (old self).is_solved() { @best is not none }
+  claim if @invitation_matches() and not (old self).invitation_matches() { @best is not none }
 
   // On either line, a key is added to those that are played, unless it does nothing there.
   spec before = (old self).pad(old @focus)
   spec stroke = Keystroke { key, time: (old self).now(old @focus) }
   claim @focus == old @focus and @clocks == old @clocks
-  claim if (old self).is_solved() or before.line.after(key) == before.line {
+  claim if (old self).invitation_matches() or before.line.after(key) == before.line {
     @pad(@focus) == before
   } else {
     @pad(@focus).keys == before.keys + [stroke]
   }
 
   // On either line, each correction gets its flash, and no earlier flash is dropped or left behind.
-  claim if not (old self).is_solved()
+  claim if not (old self).invitation_matches()
       and editor.respond(@level.design.habits, before.line, key) is some(response) {
     @pad(@focus).flashes_after(before, stroke, response.corrections)
   }
@@ -144,7 +149,7 @@ pub fn Puzzle.press(edit self, key: Key) {
   // What the notebook gains is put down to the line that she typed on.
   claim every note in @notes { (old @notes).has(note) or note.place == @focus }
 
-  if @is_solved() { return }
+  if @invitation_matches() { return }
   now = @now(@focus)
   edit pad = if @focus is :scratch { @scratch } else { @invitation }
   for correction in pad.press(@level.design.habits, key, now) {
@@ -153,9 +158,9 @@ pub fn Puzzle.press(edit self, key: Key) {
 
   if @notes.size > notes_kept { @notes.remove_range(0, @notes.size - notes_kept) }
 
-  // This can't call `is_solved`, since a finished invitation has to be scored before a method is
-  // called.
-  if @level.is_solved_by(@invitation.line) {
+  // This can't call `invitation_matches`, since a finished invitation has to be scored before a
+  // method is called.
+  if @level.is_matched_by(@invitation.line) {
     used = @invitation.keys.size
     @best = min(@best else used, used)
   }
@@ -167,22 +172,22 @@ pub fn Puzzle.undo(edit self) {
   claim never panics except [line.Splice.moved, line.Splice.new_end]
   spec before = (old self).pad(old @focus)
   claim @focus == old @focus and @clocks == old @clocks
-  claim if (old self).is_solved() or before.keys.is_empty() {
+  claim if (old self).invitation_matches() or before.keys.is_empty() {
     @pad(@focus).keys == before.keys
   } else {
     @pad(@focus).keys == before.keys[..before.keys.size - 1]
   }
 
-  if @is_solved() { return }
+  if @invitation_matches() { return }
   edit pad = if @focus is :scratch { @scratch } else { @invitation }
   pad.undo(@level.design.habits)
 }
 
 pub fn Puzzle.switch_lines(edit self) {
   claim @invitation == old @invitation and @scratch == old @scratch and @clocks == old @clocks
-  claim (@focus == old @focus) == @is_solved()
+  claim (@focus == old @focus) == @invitation_matches()
 
-  if not @is_solved() {
+  if not @invitation_matches() {
     @focus = if @focus is :scratch { :invitation } else { :scratch }
   }
 }
@@ -213,7 +218,7 @@ pub fn can_be_solved(take puzzle: Puzzle, pauses: [Size]) -> Bool {
   puzzle.wipe()
   for at, key in level.solution {
     invariant puzzle.level == level and puzzle.focus is :invitation
-    invariant puzzle.is_solved()
+    invariant puzzle.invitation_matches()
       or puzzle.invitation.line == editor.played(level.design.habits, level.solution[..at])
     invariant puzzle.invitation.keys.size <= at
 
@@ -225,7 +230,7 @@ pub fn can_be_solved(take puzzle: Puzzle, pauses: [Size]) -> Bool {
   }
 
   prove editor.played(level.design.habits, level.solution).text == level.design.invitation.bytes
-  puzzle.is_solved()
+  puzzle.invitation_matches()
     and puzzle.best is some(best)
     and best <= puzzle.invitation.keys.size <= level.par()
 }

@@ -9,19 +9,19 @@ fn Puzzle.type_keys(edit self, script: Str) {
 test "each level's solution solves it, and later keys don't spoil that" {
   var puzzle = Puzzle.new(each(levels.all))
   for key in copy puzzle.level.solution {
-    expect not puzzle.is_solved()
+    expect not puzzle.invitation_matches()
     puzzle.press(key)
   }
 
   puzzle.type_keys("x⌫⌫")
-  expect puzzle.is_solved() and puzzle.invitation.keys.size == puzzle.level.par()
+  expect puzzle.invitation_matches() and puzzle.invitation.keys.size == puzzle.level.par()
 }
 
 test "a solution on the scratch line solves nothing" {
   var puzzle = Puzzle.new(levels.all[0])
   puzzle.switch_lines()
   puzzle.type_keys("Coem ot ym paryt!")
-  expect picture(puzzle.scratch.line) == "Come to my party!|" and not puzzle.is_solved()
+  expect picture(puzzle.scratch.line) == "Come to my party!|" and not puzzle.invitation_matches()
 }
 
 test "wiping empties only the line that has the focus" {

@@ -21,7 +21,7 @@ pub fn show(edit current: Puzzle, title: Str) {
 
   header(current, title)
   pad_panel(edit current, :invitation)
-  if not current.is_solved() { pad_panel(edit current, :scratch) }
+  if not current.invitation_matches() { pad_panel(edit current, :scratch) }
   if current.revealed_habits() is some(order) { gremlin_view.rules(order) }
   notebook_view.show(current.notes)
   typing_keys(edit current)
@@ -37,7 +37,7 @@ const boasts: List<Text> = [
 fn remark(current: Puzzle) -> (Mood, Text) {
   pad = current.pad(current.focus)
   now = current.now(current.focus)
-  if current.is_solved() {
+  if current.invitation_matches() {
     (used, par) = (pad.keys.size, current.level.par())
     verdict = if used < par {
       "That's under par! How?"
@@ -71,7 +71,9 @@ fn header(current: Puzzle, title: Str) {
     ui.column(width: :fill, () => {
       ui.label(title, style: Style { bold: true })
       ui.text("“{speech}”", style: if mood is :beaten { success } else { Style { italic: true } })
-      if current.shows_hint and current.level.design.hint is none and not current.is_solved() {
+      if current.shows_hint
+          and current.level.design.hint is none
+          and not current.invitation_matches() {
         key_list(current.hinted_keys())
       }
 
@@ -89,8 +91,8 @@ fn key_list(keys: [Key]) {
 
 fn pad_panel(edit current: Puzzle, place: Place) {
   run_clock(edit current, place)
-  has_focus = current.focus == place and not current.is_solved()
-  border = if current.is_solved() {
+  has_focus = current.focus == place and not current.invitation_matches()
+  border = if current.invitation_matches() {
     success
   } else if has_focus {
     Style { color: :cyan, bold: true }
@@ -160,24 +162,28 @@ fn typing_keys(edit current: Puzzle) {
     true
   })
 
-  if not current.is_solved()
+  if not current.invitation_matches()
       and (ui.is_pressed(:tab, help: "switch") or ui.is_pressed(:up) or ui.is_pressed(:down)) {
     current.switch_lines()
   }
 
-  if not current.is_solved() and ui.is_pressed(:char('g'), mods: :ctrl, help: "hint") {
+  if not current.invitation_matches() and ui.is_pressed(:char('g'), mods: :ctrl, help: "hint") {
     current.toggle_hint()
   }
 
-  // This key is taken even in a solved puzzle, or it would suspend the game.
-  if ui.is_pressed(:char('z'), mods: :ctrl, help: if current.is_solved() { "" } else { "undo" }) {
+  // This key is taken even once the invitation matches, or it would suspend the game.
+  if ui.is_pressed(
+    :char('z'),
+    mods: :ctrl,
+    help: if current.invitation_matches() { "" } else { "undo" },
+  ) {
     current.undo()
   }
 
   if ui.is_pressed(
     :char('u'),
     mods: :ctrl,
-    help: if current.is_solved() { "try again" } else { "wipe" },
+    help: if current.invitation_matches() { "try again" } else { "wipe" },
   ) {
     current.wipe()
   }

@@ -29,6 +29,4 @@ pub fn Shelf.new(offered: [Level], saved: [Score] = []) -> Shelf {
 
 pub fn Shelf.current(self) -> edit Frozen<Puzzle> { @puzzles[@selected] }
 
-pub fn Shelf.solved_count(self) -> Size {
-  @puzzles.count(each_puzzle => each_puzzle.best is not none)
-}
+pub fn Shelf.scored_count(self) -> Size { @puzzles.count(each_puzzle => each_puzzle.has_score()) }

@@ -8,7 +8,7 @@ import ./puzzle { Puzzle }
 import ./scroll { Height }
 import ./shelf { Shelf }
 
-pub fn tally(shown: Shelf) -> Text { "{shown.solved_count()} of {shown.puzzles.size} solved" }
+pub fn tally(shown: Shelf) -> Text { "{shown.scored_count()} of {shown.puzzles.size} solved" }
 
 // Returns the position that a key or the mouse has just chosen, or else the selected one. It's for
 // the caller to move the selection there. `row` draws a puzzle's row, given its number.
