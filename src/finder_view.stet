@@ -3,7 +3,7 @@
 import extra/term_ui as ui
 import extra/tui { Style }
 import ./finder { Finder, FindLine }
-import ./puzzle_view
+import ./keyboard { editing_key }
 import ./shelf { Shelf }
 
 // The row is there even when it's blank, so that the list above it stays still.
@@ -25,7 +25,7 @@ pub fn keys_while_closed(edit find: Finder) {
 
 pub fn keys_while_open(edit find: Finder, edit parties: Shelf) {
   ui.intercept_keys(event => {
-    if puzzle_view.editing_key(event) is some(key) { find.press(key) }
+    if editing_key(event) is some(key) { find.press(key) }
 
     // The list gets no key. Ctrl-C, Ctrl-L and Ctrl-Z still quit, redraw and suspend.
     event is not (:key(:enter | :escape, :plain) | :key(:char('c' | 'l' | 'z'), :ctrl))

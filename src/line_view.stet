@@ -1,6 +1,5 @@
 // Draws a line that's being typed on, with its flashes.
 import extra/tui { Color, Frame, Style }
-import ./line { Key }
 import ./pad { Pad }
 
 const slot_colors: List<Color> = [:yellow, :magenta, :cyan, :red, :green, :blue]
@@ -65,15 +64,4 @@ fn draw_flashes(edit frame: Frame, pad: Pad, first: Size, now: Duration) {
     was_style = Style { ..style, bold: false, strike: not flash.replaced.is_empty() }
     frame.put((flash.from - first + 1).clamp(0, last_column), 1, was, was_style)
   }
-}
-
-pub table key_name(key: Key) -> Text {
-  :char(' ')  => "Space"
-  :char(char) => "{Char(char)}"
-  :left       => "Left"
-  :right      => "Right"
-  :home       => "Home"
-  :end        => "End"
-  :backspace  => "Backspace"
-  :delete     => "Delete"
 }

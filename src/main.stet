@@ -8,7 +8,7 @@ import terminal
 import extra/term_ui as ui
 import ./game { Game }
 import ./gremlin_view
-import ./keyboard { Respelled, Speller, Spelling }
+import ./keyboard { EscapeTracker, IncomingBytes, TerminalWrapper }
 import ./parties
 import ./progress
 import ./puzzle
@@ -48,15 +48,18 @@ fn run_on_screen(edit app: Game, file: ScoreFile?) -> ui.Ending {
   }
 
   (ending, received) = terminal.full_screen(time_to_stop, screen => {
-    ended_by = with ScreenIo = screen.io(), Spelling = Speller {}, ScreenIo = Respelled {} {
-      ui.run(edit app, keyboard.options, (edit draft, edit provider) => {
-        // Layout's size won't do, since a key can arrive before the news of a resize.
-        (columns, rows) = screen.size()
-        with ui.View = edit provider { view.show(edit draft, columns, rows) }
+    ended_by = with ScreenIo = screen.io() {
+      // The inner ScreenIo wraps the real one, to keep Esc apart from the next key.
+      with IncomingBytes = EscapeTracker {}, ScreenIo = TerminalWrapper {} {
+        ui.run(edit app, keyboard.options, (edit draft, edit provider) => {
+          // Layout's size won't do, since a key can arrive before the news of a resize.
+          (columns, rows) = screen.size()
+          with ui.View = edit provider { view.show(edit draft, columns, rows) }
 
-        // The view runs again before it's painted, so the screen says "Solved" only after this.
-        progress.save_if_due(edit draft, file)
-      })
+          // The view runs again before it's painted, so the screen says "Solved" only after this.
+          progress.save_if_due(edit draft, file)
+        })
+      }
     }
 
     // The keyboard is still raw here, so a second Ctrl-C can't cut this last try short.

@@ -1,7 +1,8 @@
 // Lists the latest corrections, so that the player can study them after their flashes have gone.
 import extra/term_ui as ui
 import extra/tui { Run, Style }
-import ./line_view { key_name, slot_style, visible }
+import ./keyboard { key_name }
+import ./line_view { slot_style, visible }
 import ./puzzle { Note }
 
 // How many characters are shown on each side of a change.

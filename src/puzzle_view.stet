@@ -3,7 +3,8 @@ import extra/term_ui as ui
 import extra/tui { Run, Style }
 import ./flashes { frame_time }
 import ./gremlin_view { Mood }
-import ./line { Key, Printable }
+import ./keyboard { editing_key, key_name }
+import ./line { Key }
 import ./line_view
 import ./notebook_view
 import ./puzzle { Place, Puzzle }
@@ -86,7 +87,7 @@ fn header(current: Puzzle, title: Str) {
 
 // Spaces only separate the keys here, so the space bar goes by its name, as the other keys do.
 fn key_list(keys: [Key]) {
-  ui.text(keys.map(key => line_view.key_name(key)).join(" "), style: Style { bold: true })
+  ui.text(keys.map(key => key_name(key)).join(" "), style: Style { bold: true })
 }
 
 fn pad_panel(edit current: Puzzle, place: Place) {
@@ -138,22 +139,6 @@ fn goal(current: Puzzle) {
     ],
     wraps: false,
   )
-}
-
-pub fn editing_key(event: tui.Event) -> Key? {
-  // Some terminals send Backspace as Ctrl-H.
-  if event is :key(:char('h'), :ctrl) { return :backspace }
-  :key(key, :plain | :shift) = event else return none
-  match key {
-    :char(char) => :char(try Printable.of(Int(char)))
-    :left => :left
-    :right => :right
-    :home => :home
-    :end => :end
-    :backspace => :backspace
-    :delete => :delete
-    else => none
-  }
 }
 
 fn typing_keys(edit current: Puzzle) {

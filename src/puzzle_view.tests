@@ -5,6 +5,7 @@ import ./habits
 import ./helpers { BusyKey, level_with }
 import ./ink { Ink, InkedLine }
 import ./levels
+import ./line { Printable }
 import ./player { Player }
 import ./screens { squeezed }
 import ./typing {
