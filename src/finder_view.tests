@@ -4,7 +4,7 @@ import ./samples { all_parties, nth_party, score_for, solution_of }
 import ./screens { selected_party, selected_row, squeezed }
 import ./typing {
   backspace, click, ctrl_c, ctrl_u, delete, down, end, escape, home, left, page_down, page_up,
-  right, typed, up, wheel_down, wheel_up,
+  right, up, wheel_down, wheel_up,
 }
 
 // The row of the screen that has the Find line or its message, if there is one.

@@ -9,8 +9,7 @@ import ./line { Printable }
 import ./player { Player }
 import ./screens { squeezed }
 import ./typing {
-  backspace, ctrl_g, ctrl_u, ctrl_z, delete, down, end, escape, home, key_bytes, left, right, typed,
-  up,
+  backspace, ctrl_u, ctrl_z, delete, down, end, escape, home, key_bytes, left, right, typed, up,
 }
 
 test "the screen shows the invitation, and what the gremlin makes of it" {
